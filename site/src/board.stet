@@ -1,0 +1,81 @@
+// Which word has which opening sound, and the loops that the misplaced sounds make.
+//
+// Words are numbered from 0, and a sound has the number of the word that it belongs to. So
+// `sounds[word]` is both the sound that a word has now, and the word that its arrow points to.
+
+pub type Board { pub readonly sounds: List<Int> }
+  // Every opening sound appears exactly once: none is made up, none is repeated and none is lost.
+  claim every word in 0..@sounds.size { 0 <= @sounds[word] < @sounds.size }
+  claim has_no_repeats(@sounds)
+  claim every sound in 0..@sounds.size { @sounds.has(sound) }
+
+spec fn has_no_repeats(numbers: [Int]) -> Bool {
+  every later in 0..numbers.size {
+    every earlier in 0..later { numbers[earlier] != numbers[later] }
+  }
+}
+
+// Returns a board on which every word has its own sound.
+pub fn Board.new(size: Size) -> Board {
+  claim result.size() == size
+
+  Board { sounds: List.filled_by(size, word => word) }
+}
+
+pub fn Board.size(self) -> Int { @sounds.size }
+
+pub fn Board.has(self, word: Int) -> Bool { 0 <= word < @sounds.size }
+
+pub fn Board.is_restored(self, word: Int) -> Bool { @sounds[word] == word }
+
+pub fn Board.swap(edit self, a: Int, b: Int) {
+  require @has(a) and @has(b)
+  claim @size() == old @size()
+  claim @sounds[a] == old @sounds[b] and @sounds[b] == old @sounds[a]
+  claim every word in 0..@size() { word == a or word == b or @sounds[word] == old @sounds[word] }
+
+  @sounds.swap(a, b)
+}
+
+// Whether the arrows lead through these words, once each, and then back to the first.
+pub spec fn is_loop(board: Board, words: [Int]) -> Bool {
+  words.size > 0
+    and has_no_repeats(words)
+    and (every i in 0..words.size { board.has(words[i]) })
+    and (every i in 1..words.size { board.sounds[words[i - 1]] == words[i] })
+    and board.sounds[words[words.size - 1]] == words[0]
+}
+
+// Follows the arrows from a word until they return to it. A restored word is a loop of one.
+pub fn Board.loop_from(self, start: Int) -> List<Int> {
+  require @has(start)
+  claim is_loop(self, result) and result[0] == start
+
+  var words: List<Int> = [start]
+  var last = start
+  while @sounds[last] != start {
+    last = @sounds[last]
+    words.push(last)
+  }
+
+  words
+}
+
+// Returns the loops of garbled words. Each starts at its lowest word, and they're in that order.
+pub fn Board.loops(self) -> List<List<Int>> {
+  claim every words in result { is_loop(self, words) and words.size >= 2 }
+
+  var loops = List<List<Int>>()
+  var is_seen = List.filled(@size(), false)
+  for start in 0..@size() {
+    if is_seen[start] or @is_restored(start) { continue }
+    words = @loop_from(start)
+    for word in words { is_seen[word] = true }
+    loops.push(words)
+  }
+
+  loops
+}
+
+// Swapping two words of one loop splits it. Swapping words of two loops joins them.
+pub fn Board.share_loop(self, a: Int, b: Int) -> Bool { @loop_from(a).has(b) }
