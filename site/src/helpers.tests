@@ -1,0 +1,35 @@
+import ./board { Board }
+import ./room { Room }
+import ./service { Service, Swap, Waiter }
+
+// Opens a service in which each table's words make one loop: 0 → 1 → 2 → 0, and so on.
+pub fn quiet_room(columns: Int, sizes: [Int], swaps: Int, first: Waiter = :you) -> Service {
+  room = Room(columns, sizes)
+  var board = Board(room.table_of.size)
+  for word in 1..room.table_of.size {
+    if room.table_of[word - 1] == room.table_of[word] { board.swap(word - 1, word) }
+  }
+
+  Service.open(room, board, swaps, first) else panic("each table needs two words")
+}
+
+pub fn played(start: Service, swaps: [(Int, Int)]) -> Service {
+  var now = start
+  for (a, b) in swaps {
+    now = now.after(Swap { a, b }) else panic("{a} and {b} can't be swapped")
+  }
+
+  now
+}
+
+// Makes the legal swap that each number picks, until the numbers or the service end.
+pub fn wandered(start: Service, picks: [u8]) -> Service {
+  var now = start
+  for pick in picks {
+    swaps = now.legal_swaps()
+    if swaps.is_empty() { break }
+    now = now.after(swaps[Int(pick) % swaps.size]) else panic("a legal swap was refused")
+  }
+
+  now
+}

@@ -1,0 +1,158 @@
+// The rules of the game. A Service is one moment of an evening, and only a legal swap changes it.
+import ./board { Board }
+import ./room { Room }
+
+pub type Waiter = you | rival
+
+pub fn Waiter.other(self) -> Waiter {
+  if self == :you { :rival } else { :you }
+}
+
+// The two words that trade their opening sounds.
+pub data Swap { a: Int, b: Int }
+
+pub fn Swap.touches(self, word: Int) -> Bool { word == @a or word == @b }
+
+pub type Refusal =
+  | no_swaps_left
+  | no_such_word
+  | restored_word
+  | not_neighbors
+  | straight_back
+  | join_with_tip_showing
+
+pub type Service {
+  pub readonly room: Room,
+  pub readonly board: Board,
+  pub readonly swaps_left: Size,
+  pub readonly turn: Waiter,
+  pub readonly last_swap: Swap?,
+  // This has the waiter who restored each word, and so holds its tip.
+  pub readonly served_by: List<Waiter?>,
+}
+  claim @served_by.size == @board.size() and @room.table_of.size == @board.size()
+  // There's a tip for each restored word, and for no other.
+  claim every word in 0..@served_by.size {
+    (@served_by[word] is not none) == @board.is_restored(word)
+  }
+
+// Returns none unless the board fits the room and every word on it is garbled.
+pub fn Service.open(room: Room, board: Board, swaps: Size, first: Waiter) -> Service? {
+  claim if result is some(opened) {
+    every word in 0..opened.board.size() { not opened.board.is_restored(word) }
+  }
+
+  if room.table_of.size != board.size() { return none }
+  for word in 0..board.size() {
+    if board.is_restored(word) { return none }
+  }
+
+  served_by: List<Waiter?> = List.filled(board.size(), none)
+  Service { room, board, swaps_left: swaps, turn: first, last_swap: none, served_by }
+}
+
+pub fn Service.tips(self, waiter: Waiter) -> Int { @served_by.count(server => server == waiter) }
+
+// Returns how many words this swap would restore.
+pub fn Service.tips_for(self, swap: Swap) -> Int {
+  Int(@board.sounds[swap.a] == swap.b) + Int(@board.sounds[swap.b] == swap.a)
+}
+
+// Whether the sound that this word has could be carried home in one swap.
+pub fn Service.offers_tip(self, word: Int) -> Bool { @room.are_in_reach(word, @board.sounds[word]) }
+
+pub fn Service.has_tip_showing(self) -> Bool {
+  claim result == any word in 0..@board.size() { @offers_tip(word) }
+
+  for word in 0..@board.size() {
+    if @offers_tip(word) { return true }
+  }
+
+  false
+}
+
+// Says why a swap isn't allowed, or returns none if it is.
+pub fn Service.refusal(self, swap: Swap) -> Refusal? {
+  Swap { a, b } = swap
+  if @swaps_left == 0 { return :no_swaps_left }
+  if not @board.has(a) or not @board.has(b) { return :no_such_word }
+  if @board.is_restored(a) or @board.is_restored(b) { return :restored_word }
+  if not @room.are_in_reach(a, b) { return :not_neighbors }
+
+  // Without these two house rules, whoever is ahead could stall until the swaps ran out.
+  if @last_swap is some(last) and last.touches(a) and last.touches(b) { return :straight_back }
+  if not @board.share_loop(a, b) and @has_tip_showing() { return :join_with_tip_showing }
+  none
+}
+
+// Returns the service after a swap, or none if the swap isn't allowed.
+pub fn Service.after(self, swap: Swap) -> Service? {
+  claim (result is none) == (@refusal(swap) is not none)
+  claim if result is some(next) { trades_neighbors_sounds(self, swap, next) }
+  claim if result is some(next) { keeps_restored_words(self, next) }
+  claim if result is some(next) { rewards_the_waiter(self, next) }
+  claim if result is some(next) { next.swaps_left == @swaps_left - 1 }
+
+  if @refusal(swap) is not none { return none }
+  var board = @board, served_by = @served_by
+  board.swap(swap.a, swap.b)
+  if board.is_restored(swap.a) { served_by[swap.a] = @turn }
+  if board.is_restored(swap.b) { served_by[swap.b] = @turn }
+  turn = if @tips_for(swap) > 0 { @turn } else { @turn.other() }
+  Service { room: @room, board, swaps_left: @swaps_left - 1, turn, last_swap: swap, served_by }
+}
+
+// Lists each legal swap once, with its lower word first.
+pub fn Service.legal_swaps(self) -> List<Swap> {
+  claim every swap in result { @refusal(swap) is none }
+
+  var swaps = List<Swap>()
+  for a in 0..@board.size() {
+    for b in a + 1..@board.size() {
+      if @refusal(Swap { a, b }) is none { swaps.push(Swap { a, b }) }
+    }
+  }
+
+  swaps
+}
+
+// Service ends when the swaps run out, or when no garbled word has a neighbor to swap with.
+pub fn Service.is_over(self) -> Bool {
+  claim if @swaps_left == 0 { result }
+
+  @legal_swaps().is_empty()
+}
+
+// Two words at neighboring tables trade sounds, and no other sound moves.
+spec fn trades_neighbors_sounds(before: Service, swap: Swap, after: Service) -> Bool {
+  (was, now) = (before.board.sounds, after.board.sounds)
+  before.room.are_in_reach(swap.a, swap.b)
+    and after.room == before.room
+    and now.size == was.size
+    and now[swap.a] == was[swap.b]
+    and now[swap.b] == was[swap.a]
+    and (every word in 0..was.size { swap.touches(word) or now[word] == was[word] })
+}
+
+// A restored word stays restored, and its tip stays with the waiter who earned it.
+spec fn keeps_restored_words(before: Service, after: Service) -> Bool {
+  every word in 0..before.board.size() {
+    if before.board.is_restored(word) {
+      after.board.is_restored(word) and after.served_by[word] == before.served_by[word]
+    }
+  }
+}
+
+// The waiter gets the tip for each word that was restored, and moves again just if there was one.
+spec fn rewards_the_waiter(before: Service, after: Service) -> Bool {
+  gets_each_tip = every word in 0..before.board.size() {
+    if is_newly_restored(before, after, word) { after.served_by[word] == before.turn }
+  }
+
+  restored_any = any word in 0..before.board.size() { is_newly_restored(before, after, word) }
+  gets_each_tip and (after.turn == before.turn) == restored_any
+}
+
+spec fn is_newly_restored(before: Service, after: Service, word: Int) -> Bool {
+  after.board.is_restored(word) and not before.board.is_restored(word)
+}
