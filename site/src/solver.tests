@@ -1,0 +1,58 @@
+import ./helpers { played, quiet_room, wandered }
+
+type Word = Int where 0 <= it < 9
+type Supply = Int where 0 <= it <= 6
+
+// This tries every line of play, remembers nothing, and reads the tips off the service.
+fn plain_value(now: Service) -> Int {
+  now.legal_swaps().map(swap => plain_value_of(now, swap)).max() else 0
+}
+
+fn plain_value_of(now: Service, swap: Swap) -> Int {
+  next = now.after(swap) else panic("a legal swap was refused")
+  earned = next.tips(now.turn) - now.tips(now.turn)
+  if next.turn == now.turn { earned + plain_value(next) } else { earned - plain_value(next) }
+}
+
+fn expect_best_advice(now: Service) {
+  advice = advise(now) else {
+    expect now.is_over()
+    return
+  }
+
+  expect advice.value == plain_value(now)
+  expect advice.value == plain_value_of(now, advice.swap)
+}
+
+test "advice matches a plain search in a tangled room" (
+  tangles: List<(Word, Word)>,
+  swaps: Supply,
+) {
+  quiet = quiet_room(2, [2, 2, 3, 2], swaps)
+  var board = quiet.board
+  for (a, b) in tangles {
+    if board.sounds[a] != b and board.sounds[b] != a { board.swap(a, b) }
+  }
+
+  expect_best_advice(Service.open(quiet.room, board, swaps, :you) else panic("a word is right"))
+}
+
+test "advice matches a plain search late in a long service" (picks: [u8; 6]) {
+  expect_best_advice(wandered(quiet_room(2, [3, 2, 4, 3], 13), picks))
+}
+
+test "it opens the short loops first" {
+  advice = advise(quiet_room(2, [4, 4, 2, 2], 12)) else panic("there's a swap")
+  expect advice.swap.a >= 8 and advice.value == -4
+}
+
+test "it hands back four tips to win eight" {
+  opened = played(quiet_room(2, [2, 2, 4, 4], 12), [(1, 3)])
+  expect advise(opened) == Advice { swap: Swap { a: 0, b: 2 }, value: 4 }
+}
+
+test "it takes the four if there aren't enough swaps left for the eight" {
+  opened = played(quiet_room(2, [2, 2, 4, 4], 6), [(1, 3)])
+  advice = advise(opened) else panic("there's a swap")
+  expect opened.tips_for(advice.swap) == 1 and advice.value == 3
+}
