@@ -1,0 +1,69 @@
+// The dishes, and how an evening's orders are chosen from them.
+import random { Rng }
+
+// "chops" has the sound "ch" and the ending "ops".
+pub data Word { sound: Text, ending: Text }
+
+pub data Dish { name: Text, picture: Text }
+
+// Table Two is a regular, and always has this.
+const the_usual = Dish { name: "pork chops", picture: "🍖" }
+
+// Each line has a picture and then a dish. menu.tests says what a new one has to avoid.
+const dish_list: Str = embed "dishes.txt"
+const dishes: List<Dish> = dish_list.lines().map(read_dish)
+
+fn read_dish(line: Str) -> Dish {
+  (picture, name) = line.cut(' ')
+  Dish { name: name else panic("a dish has no name"), picture }
+}
+
+pub fn Dish.words(self) -> List<Word> { @name.split(' ').list().map(split_word) }
+
+fn split_word(word: Str) -> Word {
+  vowel = word.bytes.find_where(letter => "aeiou".has(letter)) else panic("a word has no vowel")
+  Word { sound: word[..vowel], ending: word[vowel..] }
+}
+
+// The dishes go table by table, and so do their words.
+pub type Menu { pub readonly dishes: List<Dish> = [], pub readonly words: List<Word> = [] }
+  // No two words open with the same sound, so each sound has just one home.
+  claim every later in 0..@words.size {
+    every earlier in 0..later { @words[earlier].sound != @words[later].sound }
+  }
+
+// Returns none if the dish would repeat a sound.
+fn Menu.with_dish(self, dish: Dish) -> Menu? {
+  var longer = self
+  for word in dish.words() {
+    if longer.words.any(other => other.sound == word.sound) { return none }
+    longer = Menu { dishes: longer.dishes, words: longer.words + [word] }
+  }
+
+  longer.dishes.push(dish)
+  longer
+}
+
+// Chooses a dish of the given number of words for each table, or returns none if there's no way.
+pub fn choose(sizes: [Int], edit rng: Rng) -> Menu? {
+  usual_sounds = the_usual.words().map(word => word.sound)
+  var choices = dishes.filter(dish => not dish.words().any(word => usual_sounds.has(word.sound)))
+  rng.shuffle(edit choices)
+  complete(Menu {}, sizes, choices)
+}
+
+fn complete(menu: Menu, sizes: [Int], choices: [Dish]) -> Menu? {
+  table = menu.dishes.size
+  size = sizes.get(table) else return menu
+  if table == 1 {
+    return complete(try menu.with_dish(the_usual), sizes, choices)
+  }
+
+  for dish in choices {
+    if dish.words().size != size { continue }
+    longer = menu.with_dish(dish) else continue
+    if complete(longer, sizes, choices) is some(whole) { return whole }
+  }
+
+  none
+}

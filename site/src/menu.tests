@@ -1,0 +1,35 @@
+// Each of these is said differently, so two words that are spelled apart also sound apart. That's
+// why there's no "k" or "ph".
+const spellings =
+  "b bl br c ch cl cr d dr f fl fr g gl gr h j l m n p pr r s sc sl sm sn sp st str t tr v"
+
+// Any sound can land on any ending, and these would let the kitchen say something rude.
+const risky_endings = "ag ank ap ape art ew ick ig iger ike imp ink iple iss it its itch ock ook oon ore orn uck um unt ut uts"
+
+expect split_word("strawberry") == Word { sound: "str", ending: "awberry" }
+
+test "every dish can be garbled, read aloud and served in polite company" {
+  for dish in dishes + [the_usual] {
+    expect Menu {}.with_dish(dish) is not none
+    for word in dish.words() {
+      expect spellings.split(' ').list().has(word.sound)
+      expect not risky_endings.split(' ').list().has(word.ending)
+
+      // A soft c or g would be the same sound as s or j.
+      expect not (word.sound is "c" | "g" and word.ending[0] is 'e' | 'i')
+    }
+  }
+}
+
+test "a dish that repeats a sound is turned away" {
+  menu = Menu {}.with_dish(the_usual) else panic("the menu is empty")
+  expect menu.with_dish(Dish { name: "mushy peas", picture: "" }) is none
+}
+
+test "each table gets a dish of its size, and Table Two gets the pork chops" (seed: u32) {
+  var rng = random.new(seed)
+  menu = choose([5, 2, 4, 3, 5, 2], edit rng) else panic("there's no such menu")
+  expect menu.dishes.map(dish => dish.words().size) == [5, 2, 4, 3, 5, 2]
+  expect menu.dishes[1].name == "pork chops"
+  expect menu.words == menu.dishes.flat_map(dish => dish.words())
+}
