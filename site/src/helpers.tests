@@ -1,16 +1,11 @@
-import ./board { Board }
+import ./kitchen
 import ./room { Room }
-import ./service { Service, Swap, Waiter }
+import ./service { Service, Swap }
 
 // Opens a service in which each table's words make one loop: 0 → 1 → 2 → 0, and so on.
-pub fn quiet_room(columns: Int, sizes: [Int], swaps: Int, first: Waiter = :you) -> Service {
+pub fn quiet_room(columns: Int, sizes: [Int], swaps: Int) -> Service {
   room = Room(columns, sizes)
-  var board = Board(room.table_of.size)
-  for word in 1..room.table_of.size {
-    if room.table_of[word - 1] == room.table_of[word] { board.swap(word - 1, word) }
-  }
-
-  Service.open(room, board, swaps, first) else panic("each table needs two words")
+  Service.open(room, kitchen.garble(room), swaps) else panic("each table needs two words")
 }
 
 pub fn played(start: Service, swaps: [(Int, Int)]) -> Service {

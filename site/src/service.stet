@@ -37,7 +37,7 @@ pub type Service {
   }
 
 // Returns none unless the board fits the room and every word on it is garbled.
-pub fn Service.open(room: Room, board: Board, swaps: Size, first: Waiter) -> Service? {
+pub fn Service.open(room: Room, board: Board, swaps: Size) -> Service? {
   claim if result is some(opened) {
     every word in 0..opened.board.size() { not opened.board.is_restored(word) }
   }
@@ -48,7 +48,7 @@ pub fn Service.open(room: Room, board: Board, swaps: Size, first: Waiter) -> Ser
   }
 
   served_by: List<Waiter?> = List.filled(board.size(), none)
-  Service { room, board, swaps_left: swaps, turn: first, last_swap: none, served_by }
+  Service { room, board, swaps_left: swaps, turn: :you, last_swap: none, served_by }
 }
 
 pub fn Service.tips(self, waiter: Waiter) -> Int { @served_by.count(server => server == waiter) }

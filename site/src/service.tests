@@ -4,8 +4,8 @@ import ./helpers { played, quiet_room, wandered }
 fn four_tables(swaps: Int = 12) -> Service { quiet_room(2, [2, 2, 3, 2], swaps) }
 
 test "a service can't open with a word already right, or with the wrong number of words" {
-  expect Service.open(Room(2, [2, 2]), Board(4), 5, :you) is none
-  expect Service.open(Room(2, [2, 2]), four_tables().board, 5, :you) is none
+  expect Service.open(Room(2, [2, 2]), Board(4), 5) is none
+  expect Service.open(Room(2, [2, 2]), four_tables().board, 5) is none
 }
 
 test "only words at neighboring tables can be swapped" {

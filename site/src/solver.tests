@@ -34,7 +34,7 @@ test "advice matches a plain search in a tangled room" (
     if board.sounds[a] != b and board.sounds[b] != a { board.swap(a, b) }
   }
 
-  expect_best_advice(Service.open(quiet.room, board, swaps, :you) else panic("a word is right"))
+  expect_best_advice(Service.open(quiet.room, board, swaps) else panic("a word is right"))
 }
 
 test "advice matches a plain search late in a long service" (picks: [u8; 6]) {

@@ -1,0 +1,65 @@
+// The kitchen, which takes an evening's orders and garbles them.
+import random { Rng }
+import ./board { Board }
+import ./menu { Menu }
+import ./room { Room }
+import ./service { Service, Swap }
+import ./solver
+
+pub data Plan {
+  // This has the number of words at each table. The tables stand in two rows.
+  sizes: List<Int>,
+  // The kitchen's last slip runs two tables' loops together, so the first waiter has tips to weigh.
+  slip: Swap,
+  swaps: Size,
+}
+
+pub data Evening { menu: Menu, start: Service }
+
+// Passes each sound along to the word before it, so that each table's words make one loop.
+pub fn garble(room: Room) -> Board {
+  var board = Board(room.table_of.size)
+  for word in 1..room.table_of.size {
+    if room.table_of[word - 1] == room.table_of[word] { board.swap(word - 1, word) }
+  }
+
+  board
+}
+
+fn Plan.start(self) -> Service {
+  room = Room(@sizes.size / 2, @sizes)
+  var board = garble(room)
+  board.swap(@slip.a, @slip.b)
+  Service.open(room, board, @swaps) else panic("the plan leaves a word ungarbled")
+}
+
+// The seed chooses the dishes.
+pub fn cook(plan: Plan, seed: Int) -> Evening {
+  var rng = random.new(seed)
+  orders = menu.choose(plan.sizes, edit rng) else panic("no dishes fit the plan")
+  Evening { menu: orders, start: plan.start() }
+}
+
+// Makes up an evening that the first waiter can win, but only narrowly.
+pub fn pot_luck(seed: Int) -> Evening {
+  var rng = random.new(seed)
+  loop {
+    plan = random_plan(edit rng)
+    if solver.advise(plan.start()) is some(advice) and 1 <= advice.value <= 4 {
+      return cook(plan, seed)
+    }
+  }
+}
+
+fn random_plan(edit rng: Rng) -> Plan {
+  var sizes = rng.sample([2, 2, 2, 3, 3, 3, 4, 4, 5], 5)
+  sizes.insert(1, 2)  // These are Table Two's pork chops.
+  room = Room(3, sizes)
+  words = sizes.sum()
+  loop {
+    slip = Swap { a: rng.below(words), b: rng.below(words) }
+    if room.are_in_reach(slip.a, slip.b) {
+      return Plan { sizes, slip, swaps: words + rng.between(-2, 2) }
+    }
+  }
+}

@@ -1,0 +1,19 @@
+test "each table is one loop, and the slip runs two of them together" {
+  evening = cook(Plan { sizes: [3, 2, 2, 2], slip: Swap { a: 2, b: 4 }, swaps: 9 }, 1)
+  expect evening.start.board.loops() == [[0, 1, 2, 3, 4], [5, 6], [7, 8]]
+  expect (evening.start.turn, evening.start.swaps_left) == (:you, 9)
+}
+
+test "pot luck can be won, and starts with a tip showing" {
+  set_time_limit(120s)
+  evening = pot_luck(each(0..4))
+  expect evening.menu.words.size == evening.start.board.size()
+  expect evening.start.has_tip_showing()
+  expect (solver.advise(evening.start)?.value else 0) > 0
+}
+
+test "there are dishes for every plan that pot luck can make" (seed: u32) {
+  var rng = random.new(seed)
+  plan = random_plan(edit rng)
+  expect cook(plan, seed).menu.dishes.map(dish => dish.words().size) == plan.sizes
+}
