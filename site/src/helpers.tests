@@ -1,3 +1,4 @@
+import ./game { Game }
 import ./kitchen
 import ./room { Room }
 import ./service { Service, Swap }
@@ -6,15 +7,6 @@ import ./service { Service, Swap }
 pub fn quiet_room(columns: Int, sizes: [Int], swaps: Int) -> Service {
   room = Room(columns, sizes)
   Service.open(room, kitchen.garble(room), swaps) else panic("each table needs two words")
-}
-
-pub fn played(start: Service, swaps: [(Int, Int)]) -> Service {
-  var now = start
-  for (a, b) in swaps {
-    now = now.after(Swap { a, b }) else panic("{a} and {b} can't be swapped")
-  }
-
-  now
 }
 
 // Makes the legal swap that each number picks, until the numbers or the service end.
@@ -28,3 +20,14 @@ pub fn wandered(start: Service, picks: [u8]) -> Service {
 
   now
 }
+
+pub fn game_of(start: Service, swaps: [(Int, Int)]) -> Game {
+  var game = Game(start)
+  for (a, b) in swaps {
+    if not game.play(Swap { a, b }) { panic("{a} and {b} can't be swapped") }
+  }
+
+  game
+}
+
+pub fn played(start: Service, swaps: [(Int, Int)]) -> Service { game_of(start, swaps).now() }

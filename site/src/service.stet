@@ -71,6 +71,13 @@ pub fn Service.has_tip_showing(self) -> Bool {
   false
 }
 
+// A loop is open if a tip is showing on it, and shut if it isn't.
+pub fn Service.is_open(self, words: [Int]) -> Bool { words.any(word => @offers_tip(word)) }
+
+pub fn Service.open_loops(self) -> List<List<Int>> {
+  @board.loops().filter(words => @is_open(words))
+}
+
 // Says why a swap isn't allowed, or returns none if it is.
 pub fn Service.refusal(self, swap: Swap) -> Refusal? {
   Swap { a, b } = swap
@@ -135,7 +142,7 @@ spec fn trades_neighbors_sounds(before: Service, swap: Swap, after: Service) -> 
 }
 
 // A restored word stays restored, and its tip stays with the waiter who earned it.
-spec fn keeps_restored_words(before: Service, after: Service) -> Bool {
+pub spec fn keeps_restored_words(before: Service, after: Service) -> Bool {
   every word in 0..before.board.size() {
     if before.board.is_restored(word) {
       after.board.is_restored(word) and after.served_by[word] == before.served_by[word]
@@ -153,6 +160,6 @@ spec fn rewards_the_waiter(before: Service, after: Service) -> Bool {
   gets_each_tip and (after.turn == before.turn) == restored_any
 }
 
-spec fn is_newly_restored(before: Service, after: Service, word: Int) -> Bool {
+pub spec fn is_newly_restored(before: Service, after: Service, word: Int) -> Bool {
   after.board.is_restored(word) and not before.board.is_restored(word)
 }

@@ -1,0 +1,68 @@
+// A game is all of an evening's moments so far, which lets it be reviewed and taken back.
+import ./board { is_loop }
+import ./service { Service, Swap, Waiter, is_newly_restored, keeps_restored_words }
+
+// `moments[n]` is the service after n swaps.
+pub type Game { pub readonly moments: List<Service> }
+  claim @moments.size > 0
+  // Each swap uses up one of the supply, so a game can't be longer than the supply was.
+  claim every n in 0..@moments.size { @moments[n].swaps_left == @moments[0].swaps_left - n }
+  claim @moments.size - 1 <= @moments[0].swaps_left
+  claim every n in 0..@moments.size { @moments[n].board.size() == @moments[0].board.size() }
+  claim every n in 1..@moments.size { keeps_restored_words(@moments[n - 1], @moments[n]) }
+
+pub fn Game.new(start: Service) -> Game { Game { moments: [start] } }
+
+pub fn Game.swaps_made(self) -> Int { @moments.size - 1 }
+
+pub fn Game.now(self) -> read Service { @moments[@moments.size - 1] }
+
+// Returns false, and changes nothing, if the swap isn't allowed.
+pub fn Game.play(edit self, swap: Swap) -> Bool {
+  claim result or identical(self, old self)
+
+  next = @now().after(swap) else return false
+  @moments.push(next)
+  true
+}
+
+// Returns the latest moment at which one of these waiters made a swap.
+pub fn Game.last_swap_by(self, waiters: [Waiter]) -> Int? {
+  @moments[..@swaps_made()].find_last_where(moment => waiters.has(moment.turn))
+}
+
+pub fn Game.rewind(edit self, moment: Int) {
+  require 0 <= moment <= @swaps_made()
+
+  @moments.truncate(moment + 1)
+}
+
+// One waiter's run of swaps, from the moment `start` to the moment `end`.
+pub data Turn { start: Int, end: Int, open_loops: List<List<Int>>, tips: Int }
+
+// Whether all that a Turn says can be read off the game's boards.
+pub spec fn matches_boards(game: Game, turn: Turn) -> Bool {
+  if not 0 <= turn.start <= turn.end < game.moments.size { return false }
+  (first, last) = (game.moments[turn.start], game.moments[turn.end])
+  is_one_waiter = every n in turn.start..turn.end { game.moments[n].turn == first.turn }
+  is_whole = last.turn != first.turn or turn.end == game.moments.size - 1
+  has_real_loops = every words in turn.open_loops { is_loop(first.board, words) }
+  restored = range_list(0, first.board.size()).count(word => is_newly_restored(first, last, word))
+  is_one_waiter and is_whole and has_real_loops and turn.tips == restored
+}
+
+pub fn Game.turn_from(self, start: Int) -> Turn {
+  require 0 <= start <= @swaps_made()
+  claim result.start == start and matches_boards(self, result)
+
+  first = @moments[start]
+  var end = start
+  while end < @swaps_made() and @moments[end].turn == first.turn { end += 1 }
+
+  var tips = 0
+  for word in 0..first.board.size() {
+    if @moments[end].board.is_restored(word) and not first.board.is_restored(word) { tips += 1 }
+  }
+
+  Turn { start, end, open_loops: first.open_loops(), tips }
+}

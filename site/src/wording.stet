@@ -1,0 +1,24 @@
+// Small pieces of English that several parts of the page share.
+
+pub fn tips(count: Int) -> Text {
+  if count == 0 { "no tips" } else { count.with_noun("tip", "tips") }
+}
+
+// Gives "a", "a and b" or "a, b and c".
+pub fn listed(items: [Text]) -> Text {
+  if items.size <= 1 { return items.join("") }
+  "{items[..items.size - 1].join(", ")} and {items[items.size - 1]}"
+}
+
+pub fn loops(all: [List<Int>]) -> Text {
+  lengths = listed(all.map(words => "{words.size}"))
+  match all.size {
+    0 => "no open loop"
+    1 => "a loop of {lengths}"
+    else => "loops of {lengths}"
+  }
+}
+
+expect [0, 1, 2].map(tips) == ["no tips", "1 tip", "2 tips"]
+expect loops([[4, 5, 6]]) == "a loop of 3"
+expect loops([[0, 1], [2, 3], [4, 5, 6]]) == "loops of 2, 2 and 3"
