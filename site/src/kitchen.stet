@@ -7,7 +7,7 @@ import ./service { Service, Swap }
 import ./solver
 
 pub data Plan {
-  // This has the number of words at each table. The tables stand in two rows.
+  // This has the number of words at each table, from 2 to 5. The tables stand in two rows.
   sizes: List<Int>,
   // The kitchen's last slip runs two tables' loops together, so the first waiter has tips to weigh.
   slip: Swap,
@@ -16,11 +16,21 @@ pub data Plan {
 
 pub data Evening { menu: Menu, start: Service }
 
-// Passes each sound along to the word before it, so that each table's words make one loop.
+// A table's words are laid in reading order, two to a row. This is their order around its edge.
+table way_around(size: Int) -> List<Int> {
+  2    => [0, 1]
+  3    => [0, 1, 2]
+  4    => [0, 2, 3, 1]
+  else => [0, 1, 3, 4, 2]
+}
+
+// Passes each sound one place around its table, so that each table's words make one loop.
 pub fn garble(room: Room) -> Board {
   var board = Board(room.table_of.size)
-  for word in 1..room.table_of.size {
-    if room.table_of[word - 1] == room.table_of[word] { board.swap(word - 1, word) }
+  for table in 0..room.table_count() {
+    words = room.words_at(table)
+    ring = way_around(words.size).map(place => words[place])
+    for i in 1..ring.size { board.swap(ring[i - 1], ring[i]) }
   }
 
   board

@@ -1,8 +1,11 @@
 // The dishes, and how an evening's orders are chosen from them.
 import random { Rng }
+import ./board { Board }
 
 // "chops" has the sound "ch" and the ending "ops".
 pub data Word { sound: Text, ending: Text }
+
+pub fn Word.text(self) -> Text { @sound + @ending }
 
 pub data Dish { name: Text, picture: Text }
 
@@ -31,6 +34,11 @@ pub type Menu { pub readonly dishes: List<Dish> = [], pub readonly words: List<W
   claim every later in 0..@words.size {
     every earlier in 0..later { @words[earlier].sound != @words[later].sound }
   }
+
+// Returns a word as the kitchen has left it on this board.
+pub fn Menu.as_served(self, board: Board, word: Int) -> Word {
+  Word { sound: @words[board.sounds[word]].sound, ending: @words[word].ending }
+}
 
 // Returns none if the dish would repeat a sound.
 fn Menu.with_dish(self, dish: Dish) -> Menu? {

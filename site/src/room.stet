@@ -9,6 +9,12 @@ pub fn Room.new(columns: Int, sizes: [Int]) -> Room {
   Room { columns, table_of }
 }
 
+pub fn Room.table_count(self) -> Int { (@table_of.last() else -1) + 1 }
+
+pub fn Room.words_at(self, table: Int) -> List<Int> {
+  List.filled_by(@table_of.size, word => word).filter(word => @table_of[word] == table)
+}
+
 // Tables are neighbors if they're side by side, or one is behind the other.
 pub fn Room.are_neighbors(self, table: Int, other: Int) -> Bool {
   claim if table == other { not result }

@@ -1,5 +1,9 @@
 // Small pieces of English that several parts of the page share.
 
+const table_numbers: List<Text> = ["One", "Two", "Three", "Four", "Five", "Six"]
+
+pub fn table_name(table: Int) -> Text { "Table {table_numbers[table]}" }
+
 pub fn tips(count: Int) -> Text {
   if count == 0 { "no tips" } else { count.with_noun("tip", "tips") }
 }

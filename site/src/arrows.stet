@@ -1,0 +1,89 @@
+// Routes an arrow from each misplaced sound to its home, around whatever is in the way.
+import ./floor_plan { FloorPlan }
+import ./geometry { Area, Point }
+import ./service { Service }
+
+// An arrow is an arc, which may bend by any of these angles.
+const bends = [20.0, 35.0, 50.0, 62.0, 75.0, 88.0, 6.0, -12.0, -25.0, -40.0, -55.0, -70.0, -85.0]
+
+// Two arrows' coins have to be this far apart for each to be pressed.
+const coin_spacing = 44.0
+
+// The points start at the edge of one plate, and stop just short of the other.
+pub data Arrow { key from: Int, to: Int, points: List<Point> }
+
+pub fn Arrow.path(self) -> Text { "M " + @points.map(point => point.text()).join(" L ") }
+
+pub fn Arrow.middle(self) -> Point { @points[@points.size / 2] }
+
+// Gives the transform that puts an arrowhead at the arrow's end.
+pub fn Arrow.head(self) -> Text {
+  (before, tip) = (@points[@points.size - 2], @points[@points.size - 1])
+  "translate({tip.text()}) rotate({before.degrees_to(tip).to_fixed(0)})"
+}
+
+pub fn route_all(plan: FloorPlan, now: Service) -> List<Arrow> {
+  var routed = List<Arrow>()
+  for from, to in now.board.sounds {
+    if from == to { continue }
+    liked = liked_bend(now, from)
+    best =
+      bends.min_by(bend => clutter(plan, bent(plan, from, to, bend), routed) + (bend - liked).abs())
+    routed.push(bent(plan, from, to, best else liked))
+  }
+
+  routed
+}
+
+// A coin lies on each arrow that offers a tip.
+pub data Coin { key from: Int, to: Int, center: Point }
+
+// Puts each coin as near the middle of its arrow as it can be without covering anything.
+pub fn place_coins(plan: FloorPlan, now: Service, routed: [Arrow]) -> List<Coin> {
+  var coins = List<Coin>()
+  for arrow in routed {
+    if not now.offers_tip(arrow.from) { continue }
+    best =
+      arrow.points.min_by(point => (covered(plan, coins, point), point.distance_to(arrow.middle())))
+    coins.push(Coin { from: arrow.from, to: arrow.to, center: best else arrow.middle() })
+  }
+
+  coins
+}
+
+fn covered(plan: FloorPlan, coins: [Coin], point: Point) -> Int {
+  plan.plates.count(plate => plate.area.is_near(point, coin_spacing / 2.0))
+    + coins.count(coin => coin.center.distance_to(point) < coin_spacing)
+}
+
+// An arrow that stays at one table follows its edge, and one that leaves goes nearly straight.
+fn liked_bend(now: Service, from: Int) -> F64 {
+  if now.offers_tip(from) { return 20.0 }
+  if now.room.words_at(now.room.table_of[from]).size == 2 { 88.0 } else { 62.0 }
+}
+
+fn bent(plan: FloorPlan, from: Int, to: Int, bend: F64) -> Arrow {
+  (start, end) = (plan.plates[from].area, plan.plates[to].area)
+  whole = geometry.arc(start.center, end.center, bend, steps: 60)
+  points = whole.filter(point => not start.is_near(point, -6.0) and not end.is_near(point, 9.0))
+  Arrow { from, to, points }
+}
+
+// Lists the cloches, and the plates that the arrow has no business with.
+fn obstacles(plan: FloorPlan, arrow: Arrow) -> List<Area> {
+  var areas = plan.tables.map(center => Area { center, width: 64.0, height: 52.0 })
+  for word, plate in plan.plates {
+    if word != arrow.from and word != arrow.to { areas.push(plate.area) }
+  }
+
+  areas
+}
+
+// Scores how hard an arrow would be to follow, in the degrees of bend that avoiding it is worth.
+fn clutter(plan: FloorPlan, arrow: Arrow, others: [Arrow]) -> F64 {
+  areas = obstacles(plan, arrow)
+  hidden_points = arrow.points.count(point => areas.any(area => area.is_near(point, 7.0)))
+  close_arrows = others.count(other => other.middle().distance_to(arrow.middle()) < coin_spacing)
+  lost_points = arrow.points.count(point => not plan.floor().is_near(point, -8.0))
+  F64(25 * hidden_points + 80 * close_arrows + 1000 * lost_points)
+}
