@@ -1,0 +1,32 @@
+.dining-room {
+  display: block;
+  width: 100%;
+  user-select: none;
+  -webkit-tap-highlight-color: transparent;
+}
+
+text { fill: var(--ink); font: bold 25px var(--font-heading) }
+
+.shaft {
+  fill: none;
+  stroke: var(--loop);
+  stroke-width: 3.5;
+  stroke-dasharray: 1 1;
+  animation: draw 0.4s 0.15s backwards;
+}
+.offers-tip .shaft { stroke-width: 5.5 }
+.head { fill: var(--loop); animation: appear 0.15s 0.45s backwards }
+@keyframes draw { from { stroke-dashoffset: 1 } }
+@keyframes appear { from { opacity: 0 } }
+
+.china { fill: var(--paper); stroke: #cdbf9f; stroke-width: 3; transition: fill 0.3s }
+.restored .china { fill: var(--waiter); stroke: var(--paper); transition-delay: 0.35s }
+.restored text { fill: white; transition: fill 0.3s 0.35s, translate 0.3s 0.35s }
+
+/* An ending stands a little apart from a sound that isn't its own. */
+.ending { translate: 4px 0 }
+.restored .ending { translate: 0 0 }
+
+.sound { pointer-events: none; transition: translate 0.55s cubic-bezier(0.5, 0, 0.2, 1) }
+.sound rect { fill: var(--loop); transition: fill 0.3s }
+.sound.restored rect { fill: var(--gold); opacity: 0; transition: opacity 0.3s 0.45s }

@@ -1,0 +1,119 @@
+// Draws the board: a plate for each word, the sounds on top, and the arrows between them.
+import ./arrows
+import ./floor_plan { FloorPlan, Plate, plate_height, text_width }
+import ./menu { Menu }
+import ./scenery
+import ./service { Service }
+import ./wording
+
+pub view DiningRoom(menu: Menu, now: Service) {
+  var is_upright = is_window_upright()
+  live plan = FloorPlan(menu, now, @is_upright)
+  live routed = arrows.route_all(@plan, now)
+
+  task follow_window {
+    loop {
+      await Window.wait_for(["resize"])
+      @is_upright = is_window_upright()
+    }
+  }
+
+  <svg
+    class="dining-room"
+    viewBox="0 0 {@plan.width} {@plan.height}"
+    role="group"
+    aria-label="The dining room"
+  >
+    <scenery.Floor plan={@plan} room={now.room}/>
+    for table, center in @plan.tables key table {
+      is_served = now.room.words_at(table).all(word => now.board.is_restored(word))
+      <scenery.Table
+        center={center}
+        number={table + 1}
+        dish={menu.dishes[table]}
+        is_served={is_served}
+      />
+    }
+    for arrow in @routed {
+      <g
+        class="arrow {loop_color(now, arrow.from)}"
+        class.offers-tip={now.offers_tip(arrow.from)}
+        key={arrow.to}
+      >
+        <path class="shaft" d={arrow.path()} pathLength="1"/>
+        <path class="head" d="M 7 0 L -10 -9 L -6 0 L -10 9 Z" transform={arrow.head()}/>
+      </g>
+    }
+    for word, plate in @plan.plates key word {
+      <WordPlate now={now} word={word} plate={plate}/>
+    }
+
+    // Each sound keeps its own element, so that it glides from one plate to the next.
+    for sound in 0..now.board.size() {
+      word = now.board.sounds.find(sound) else continue
+      <Sound now={now} word={word} plate={@plan.plates[word]}/>
+    }
+  </svg>
+}
+
+fn is_window_upright() -> Bool {
+  (width, height) = Window.size()
+  width < 700 and width < height
+}
+
+// Gives the class that colors this word's loop.
+pub fn loop_color(now: Service, word: Int) -> HtmlName {
+  if now.open_loops().find_where(words => words.has(word)) is some(nth) { return "open-{nth % 3}" }
+  table = now.room.table_of[word]
+  here = now.board.loops().filter(words => words.all(other => now.room.table_of[other] == table))
+  "shut-{(table + (here.find_where(words => words.has(word)) else 0)) % 3}"
+}
+
+view WordPlate(now: Service, word: Int, plate: Plate) {
+  live width = plate.area.width
+  live server = now.served_by[word]
+
+  <g
+    class="plate"
+    class.restored={@server is not none}
+    class.by-you={@server == :you}
+    class.by-rival={@server == :rival}
+    transform="translate({plate.area.center.text()})"
+    role="img"
+    aria-label="{plate.word.text()}, {wording.table_name(now.room.table_of[word])}"
+  >
+    <rect
+      class="china"
+      x={-@width / 2.0}
+      y={-plate_height / 2.0}
+      width={@width}
+      height={plate_height}
+      rx="24"
+    />
+    <text
+      class="ending"
+      x={plate.seam().x - plate.area.center.x}
+      y="8"
+      textLength={text_width(plate.word.ending)}
+      lengthAdjust="spacingAndGlyphs"
+    >
+      {plate.word.ending}
+    </text>
+  </g>
+}
+
+view Sound(now: Service, word: Int, plate: Plate) {
+  live width = text_width(plate.word.sound)
+
+  <g
+    class="sound {loop_color(now, word)}"
+    class.restored={now.board.is_restored(word)}
+    style.translate="{plate.seam().x}px {plate.seam().y}px"
+    aria-hidden="true"
+  >
+    <rect x={-@width - 7.0} y="-17" width={@width + 9.0} height="34" rx="8"/>
+    <text x={-@width} y="8" textLength={@width} lengthAdjust="spacingAndGlyphs">
+      {plate.word.sound}
+    </text>
+  </g>
+}
