@@ -1,6 +1,7 @@
 .dining-room {
   display: block;
   width: 100%;
+  max-height: max(100dvh - 10.4rem, 22rem);
   user-select: none;
   -webkit-tap-highlight-color: transparent;
 }
@@ -30,3 +31,21 @@ text { fill: var(--ink); font: bold 25px var(--font-heading) }
 .sound { pointer-events: none; transition: translate 0.55s cubic-bezier(0.5, 0, 0.2, 1) }
 .sound rect { fill: var(--loop); transition: fill 0.3s }
 .sound.restored rect { fill: var(--gold); opacity: 0; transition: opacity 0.3s 0.45s }
+
+.plate, .coin { outline: none }
+[aria-disabled="false"]:not(.restored) { cursor: pointer }
+
+/* This is the area that a finger can hit, and it doubles as the ring around a plate or a coin. */
+.reach { fill: transparent; stroke-width: 3.5 }
+.partner .reach { stroke: white; stroke-dasharray: 7 6 }
+[aria-disabled="false"]:not(.restored):hover .reach { fill: #fff3 }
+.plate[aria-pressed="true"] .reach { stroke: var(--gold); stroke-width: 7 }
+.plate:focus-visible .reach, .coin:focus-visible .reach { fill: #fff7; stroke: white }
+
+.metal { animation: mint 0.3s 0.4s backwards }
+.metal circle { fill: var(--gold); stroke: #9a6a0c; stroke-width: 3 }
+.metal path { fill: #9a6a0c }
+@keyframes mint { from { scale: 0 } }
+
+.plate .tip { fill: var(--gold); opacity: 0; pointer-events: none; text-anchor: middle; animation: rise 1.4s 0.4s }
+@keyframes rise { from, 50% { opacity: 1 } to { translate: 0 -26px } }

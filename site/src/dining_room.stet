@@ -2,8 +2,9 @@
 import ./arrows
 import ./floor_plan { FloorPlan, Plate, plate_height, text_width }
 import ./menu { Menu }
+import ./play { Target }
 import ./scenery
-import ./service { Service }
+import ./service { Service, Swap }
 import ./wording
 
 pub view DiningRoom(menu: Menu, now: Service) {
@@ -53,6 +54,9 @@ pub view DiningRoom(menu: Menu, now: Service) {
       word = now.board.sounds.find(sound) else continue
       <Sound now={now} word={word} plate={@plan.plates[word]}/>
     }
+    for coin in arrows.place_coins(@plan, now, @routed) key (coin.from, coin.to) {
+      <Coin menu={menu} coin={coin}/>
+    }
   </svg>
 }
 
@@ -72,16 +76,20 @@ pub fn loop_color(now: Service, word: Int) -> HtmlName {
 view WordPlate(now: Service, word: Int, plate: Plate) {
   live width = plate.area.width
   live server = now.served_by[word]
+  live is_partner = play.picked is some(first) and now.refusal(Swap { a: first, b: word }) is none
 
-  <g
+  <Pressable
+    target={:plate(word)}
     class="plate"
+    class.partner={@is_partner}
     class.restored={@server is not none}
     class.by-you={@server == :you}
     class.by-rival={@server == :rival}
     transform="translate({plate.area.center.text()})"
-    role="img"
+    aria-pressed={play.picked == word}
     aria-label="{plate.word.text()}, {wording.table_name(now.room.table_of[word])}"
   >
+    <rect class="reach" x={-@width / 2.0 - 8.0} y="-32" width={@width + 16.0} height="64" rx="32"/>
     <rect
       class="china"
       x={-@width / 2.0}
@@ -99,6 +107,46 @@ view WordPlate(now: Service, word: Int, plate: Plate) {
     >
       {plate.word.ending}
     </text>
+    if @server is not none { <text class="tip" y="-30">"+1"</text> }
+  </Pressable>
+}
+
+view Coin(menu: Menu, coin: arrows.Coin) {
+  live home = menu.words[coin.to]
+
+  <Pressable
+    target={:coin(Swap { a: coin.to, b: coin.from })}
+    class="coin"
+    transform="translate({coin.center.text()})"
+    aria-label="Restore {@home.text()}"
+  >
+    <circle class="reach" r="26"/>
+    <g class="metal">
+      <circle r="17"/>
+      <path d="M 0 -10 L 3 -3 L 10 -3 L 4.5 2 L 6.5 9 L 0 5 L -6.5 9 L -4.5 2 L -10 -3 L -3 -3 Z"/>
+    </g>
+  </Pressable>
+}
+
+// SVG has no buttons, so this makes a group act as one.
+view Pressable(target: Target, children: view(), ...g) {
+  <g
+    role="button"
+    tabindex="0"
+    aria-disabled={not play.can_move}
+    on.click={
+      // The next coin may land where the last one was, and a double click mustn't take both.
+      if target is :plate(_) or event.click_count < 2 { play.press(target) }
+    }
+    on.keydown.enter={play.press(target)}
+    on.keydown.space.prevent={play.press(target)}
+    on.pointerenter={play.point_at(target)}
+    on.pointerleave={play.point_at(none)}
+    on.focus={play.point_at(target)}
+    on.blur={play.point_at(none)}
+    ...
+  >
+    children()
   </g>
 }
 

@@ -1,0 +1,44 @@
+.bistro {
+  display: grid;
+  align-content: start;
+  gap: 0.6rem;
+  max-width: 110rem;
+  min-height: 100dvh;
+  margin: auto;
+  padding: 0.7rem 1.2rem;
+  background: var(--wall);
+  outline: none;
+}
+
+header { display: flex; flex-wrap: wrap; align-items: center; gap: 0.4rem 1rem }
+h1 { margin: 0 auto 0 0; color: var(--paper); font: bold 2rem/1.2 var(--font-heading) }
+h1 span { color: var(--gold) }
+h1 small { font-size: 0.62em; font-style: italic; font-weight: normal }
+
+main { display: grid; grid-template-columns: minmax(0, 1fr) 22rem; gap: 1.2rem }
+.floor-side, .desk { display: flex; flex-direction: column; gap: 0.6rem }
+
+/* It always has room for its longest message, so the tables never move under the pointer. */
+.prompt {
+  display: grid;
+  place-content: center;
+  min-height: 3.2rem;
+  margin: 0;
+  padding: 0.2rem 1rem;
+  border-radius: 14px;
+  background: var(--panel);
+  font-size: 1rem;
+  line-height: 1.3;
+  text-align: center;
+  text-wrap: balance;
+}
+.complaint { background: #5c2420 }
+
+@media (max-width: 960px) {
+  .bistro { grid-template-columns: minmax(0, 1fr); padding: 0.5rem }
+  h1 { font-size: 1.5rem }
+  main { display: flex; flex-direction: column; gap: 0.5rem }
+  .floor-side, .desk { display: contents }
+  .score { order: -1 }
+  .prompt { min-height: 3.9rem; padding-inline: 0.5rem; font-size: 0.88rem }
+}

@@ -1,0 +1,53 @@
+// Puts swaps, and the reasons for refusing them, into words.
+import ./menu { Menu }
+import ./service { Refusal, Service, Swap }
+import ./wording
+
+pub fn quoted(menu: Menu, now: Service, word: Int) -> Text {
+  "“{menu.as_served(now.board, word).text()}”"
+}
+
+// Gives the two words that a swap has just made.
+pub fn new_words(menu: Menu, after: Service, swap: Swap) -> Text {
+  "{quoted(menu, after, swap.a)} and {quoted(menu, after, swap.b)}"
+}
+
+// Says what a swap does to the loops.
+pub fn effect(before: Service, swap: Swap, after: Service) -> Text {
+  (was_a, was_b) = (before.board.loop_from(swap.a), before.board.loop_from(swap.b))
+  (now_a, now_b) = (after.board.loop_from(swap.a), after.board.loop_from(swap.b))
+  match before.tips_for(swap) {
+    2 => "Finishes a loop"
+    1 if after.is_open(now_a) or after.is_open(now_b) => "Splits a word off a loop of {was_a.size}"
+    1 => "Splits a word off a loop of {was_a.size}, and shuts the rest"
+    _ if was_a.has(swap.b) => "Splits a loop of {was_a.size} into {now_a.size} and {now_b.size}"
+    else => "Joins loops of {was_a.size} and {was_b.size} into one of {now_a.size}"
+  }
+}
+
+// Says what a swap would do, or returns none if it isn't allowed.
+pub fn preview(menu: Menu, now: Service, swap: Swap) -> Text? {
+  after = try now.after(swap)
+  tips = now.tips_for(swap)
+  reward = if tips == 0 { "No tip, so your turn ends" } else { "Earns {wording.tips(tips)}" }
+  "Makes {new_words(menu, after, swap)}. {effect(now, swap, after)}. {reward}."
+}
+
+pub fn excuse(refusal: Refusal) -> Text {
+  match refusal {
+    :no_swaps_left => "There are no swaps left."
+    :no_such_word => "That isn't on the menu."
+    :restored_word => "That word is right now, and it stays that way."
+    :not_neighbors => "A swap has to be between two tables that a carpet joins."
+    :straight_back => "Those two were just swapped, and can't be swapped straight back."
+    :join_with_tip_showing => "While a tip is showing, both words have to be in the same open loop."
+  }
+}
+
+// Says why a word can't be swapped with any other, or returns none if it can.
+pub fn why_stuck(now: Service, word: Int) -> Text? {
+  if now.legal_swaps().any(swap => swap.touches(word)) { return none }
+  if now.board.is_restored(word) { return excuse(:restored_word) }
+  if now.has_tip_showing() { return excuse(:join_with_tip_showing) }
+  "That table's neighbors have all been served, so there's nobody left to swap with."
+}
