@@ -18,21 +18,8 @@ h1 small { font-size: 0.62em; font-style: italic; font-weight: normal }
 main { display: grid; grid-template-columns: minmax(0, 1fr) 22rem; gap: 1.2rem }
 .floor-side, .desk { display: flex; flex-direction: column; gap: 0.6rem }
 
-/* It always has room for its longest message, so the tables never move under the pointer. */
-.prompt {
-  display: grid;
-  place-content: center;
-  min-height: 3.2rem;
-  margin: 0;
-  padding: 0.2rem 1rem;
-  border-radius: 14px;
-  background: var(--panel);
-  font-size: 1rem;
-  line-height: 1.3;
-  text-align: center;
-  text-wrap: balance;
-}
-.complaint { background: #5c2420 }
+.actions { display: flex; gap: 0.5rem }
+.actions button { flex: auto }
 
 @media (max-width: 960px) {
   .bistro { grid-template-columns: minmax(0, 1fr); padding: 0.5rem }
@@ -40,5 +27,4 @@ main { display: grid; grid-template-columns: minmax(0, 1fr) 22rem; gap: 1.2rem }
   main { display: flex; flex-direction: column; gap: 0.5rem }
   .floor-side, .desk { display: contents }
   .score { order: -1 }
-  .prompt { min-height: 3.9rem; padding-inline: 0.5rem; font-size: 0.88rem }
 }

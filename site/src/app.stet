@@ -1,12 +1,21 @@
+import icons { Icon }
 import ./dining_room { DiningRoom }
-import ./narration
 import ./play
+import ./prompt { Prompt }
 import ./scoreboard { LoopList, Scoreboard }
 
 view Page() {
   <div class="bistro dark" on.keydown.escape={play.put_down()}>
     <header>
       <h1><span>"Ch"</span>"ork " <span>"P"</span>"ops " <small>"for Table Two"</small></h1>
+      <div class="segmented" role="group" aria-label="Opponent">
+        <button aria-pressed={play.opponent == :spooner} on.click={play.play_against(:spooner)}>
+          "Play Spooner"
+        </button>
+        <button aria-pressed={play.opponent == :friend} on.click={play.play_against(:friend)}>
+          "Play a friend"
+        </button>
+      </div>
     </header>
     <main>
       <div class="floor-side">
@@ -16,30 +25,22 @@ view Page() {
       </div>
       <div class="desk">
         <div class="score"><Scoreboard now={play.now} supply={play.evening.start.swaps_left}/></div>
+        <Actions/>
       </div>
     </main>
   </div>
 }
 
-view Prompt() {
-  <p
-    class="prompt"
-    role="status"
-    class.complaint={play.preview is none and play.complaint is not none}
-  >
-    {play.preview else play.complaint else next_step()}
-  </p>
-}
-
-fn next_step() -> Text {
-  if play.is_over { return "Service is over." }
-  if play.picked is some(word) {
-    return "Swap {narration.quoted(play.evening.menu, play.now, word)} with one of the ringed words."
-  }
-
-  if play.now.has_tip_showing() {
-    "Press a coin to send a sound home, or pick two words to split the loop another way."
-  } else {
-    "No tip is showing. Pick two words at neighboring tables, and open a loop."
-  }
+view Actions() {
+  <div class="actions">
+    <button disabled={not play.can_move} on.click={play.ask_for_hint()}>
+      <Icon name={icons.lightbulb}/>"Hint"
+    </button>
+    <button disabled={play.game.swaps_made() == 0} on.click={play.take_back()}>
+      <Icon name={icons.undo_2}/>"Take back"
+    </button>
+    <button disabled={play.game.swaps_made() == 0} on.click={play.start_over()}>
+      <Icon name={icons.rotate_ccw}/>"Start over"
+    </button>
+  </div>
 }

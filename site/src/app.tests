@@ -1,5 +1,7 @@
-import test_tabs { css, open_tab }
-import ./page_helpers { loops, plate, prompt, restore, score, swap }
+import test_tabs { css, open_tab, wait }
+import ./page_helpers {
+  loops, open_the_pork_chops, plate, prompt, restore, score, swap, wait_for_spooner, win_monday,
+}
 
 with test_tabs
 
@@ -72,4 +74,65 @@ test "the keyboard can make a swap" {
   tab.press_in(plate("dow"), "enter")
   tab.press_in(plate("freep"), "space")
   expect score(tab) == "1 tip, 0 tips, 17 swaps left"
+}
+
+test "Spooner hands back a short loop, and a whole evening adds up" {
+  tab = open_tab("/")
+  win_monday(tab)
+  expect score(tab) == "10 tips, 6 tips, 3 swaps left"
+  expect prompt(tab) == "Every table is served. You win, 10 to 6."
+  expect tab.count(css(".plate.by-you")) == 10 and tab.count(css(".plate.by-rival")) == 6
+  expect tab.count(css(".arrow")) == 0 and tab.is_disabled("Hint")
+}
+
+test "nobody can take a tip while it's Spooner's turn" {
+  tab = open_tab("/")
+  open_the_pork_chops(tab)
+  expect tab.is_disabled("Restore chops")
+  tab.fire_event("Restore chops", "click")
+  expect score(tab) == "6 tips, 0 tips, 12 swaps left"
+}
+
+test "taking back undoes Spooner's reply too, or stops him before he makes it" {
+  tab = open_tab("/")
+  open_the_pork_chops(tab)
+  wait(each(0s, 1s, 5s))
+  tab.click("Take back")
+  wait(5s)
+  expect score(tab) == "6 tips, 0 tips, 13 swaps left"
+  expect tab.is_visible("chork, Table Two")
+}
+
+test "starting over drops a half-made swap" {
+  tab = open_tab("/")
+  restore(tab, "deep")
+  tab.click(plate("cied"))
+  tab.click("Start over")
+  expect score(tab) == "0 tips, 0 tips, 18 swaps left"
+  expect tab.count(css(".partner")) == 0 and tab.is_disabled("Take back")
+}
+
+test "a hint marks two words and counts the tips already earned, and goes after the swap" {
+  tab = open_tab("/")
+  restore(tab, "deep fried")
+  tab.click("Hint")
+  wait(1s)
+  expect prompt(tab)
+    == "Try “cralamari” and “drab”. If you both play your best from here, you win by 4."
+  expect tab.texts(css(".hinted")) == ["alamari", "ab"]
+  swap(tab, "cralamari", "drab")
+  expect tab.count(css(".hinted")) == 0
+}
+
+test "a friend makes Red's swaps, and can't swap straight back" {
+  tab = open_tab("/")
+  tab.click("Play a friend")
+  open_the_pork_chops(tab)
+  wait(5s)
+  swap(tab, "sork", "chango")
+  expect prompt(tab) == "Those two were just swapped, and can't be swapped straight back."
+  restore(tab, "chops sorbet")
+  tab.click("Take back")
+  expect score(tab) == "6 tips, 1 tip, 11 swaps left"
+  expect tab.texts(css(".waiter .name")) == ["Blue", "Red"]
 }

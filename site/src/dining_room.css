@@ -38,6 +38,8 @@ text { fill: var(--ink); font: bold 25px var(--font-heading) }
 /* This is the area that a finger can hit, and it doubles as the ring around a plate or a coin. */
 .reach { fill: transparent; stroke-width: 3.5 }
 .partner .reach { stroke: white; stroke-dasharray: 7 6 }
+.just-swapped .reach { fill: #ffffff24 }
+.hinted .reach { stroke: #7dff9b; stroke-width: 6; animation: appear 0.6s 5 alternate }
 [aria-disabled="false"]:not(.restored):hover .reach { fill: #fff3 }
 .plate[aria-pressed="true"] .reach { stroke: var(--gold); stroke-width: 7 }
 .plate:focus-visible .reach, .coin:focus-visible .reach { fill: #fff7; stroke: white }

@@ -82,6 +82,8 @@ view WordPlate(now: Service, word: Int, plate: Plate) {
     target={:plate(word)}
     class="plate"
     class.partner={@is_partner}
+    class.hinted={play.hint is some(advice) and advice.swap.touches(word)}
+    class.just-swapped={now.last_swap is some(last) and last.touches(word)}
     class.restored={@server is not none}
     class.by-you={@server == :you}
     class.by-rival={@server == :rival}

@@ -1,15 +1,15 @@
 // Puts swaps, and the reasons for refusing them, into words.
 import ./menu { Menu }
 import ./service { Refusal, Service, Swap }
+import ./solver { Advice }
 import ./wording
 
 pub fn quoted(menu: Menu, now: Service, word: Int) -> Text {
   "“{menu.as_served(now.board, word).text()}”"
 }
 
-// Gives the two words that a swap has just made.
-pub fn new_words(menu: Menu, after: Service, swap: Swap) -> Text {
-  "{quoted(menu, after, swap.a)} and {quoted(menu, after, swap.b)}"
+pub fn both_words(menu: Menu, now: Service, swap: Swap) -> Text {
+  "{quoted(menu, now, swap.a)} and {quoted(menu, now, swap.b)}"
 }
 
 // Says what a swap does to the loops.
@@ -30,7 +30,26 @@ pub fn preview(menu: Menu, now: Service, swap: Swap) -> Text? {
   after = try now.after(swap)
   tips = now.tips_for(swap)
   reward = if tips == 0 { "No tip, so your turn ends" } else { "Earns {wording.tips(tips)}" }
-  "Makes {new_words(menu, after, swap)}. {effect(now, swap, after)}. {reward}."
+  "Makes {both_words(menu, after, swap)}. {effect(now, swap, after)}. {reward}."
+}
+
+pub fn hint(menu: Menu, now: Service, advice: Advice) -> Text {
+  margin = now.lead(now.turn) + advice.value
+  outlook = if margin > 0 {
+    "win by {margin}"
+  } else if margin < 0 {
+    "lose by {-margin}"
+  } else {
+    "draw"
+  }
+
+  "Try {both_words(menu, now, advice.swap)}. If you both play your best from here, you {outlook}."
+}
+
+pub fn why_over(end: Service) -> Text {
+  if end.board.loops().is_empty() { return "Every table is served." }
+  if end.swaps_left == 0 { return "The swaps have run out." }
+  "The garbled words that remain have no neighbors left to swap with."
 }
 
 pub fn excuse(refusal: Refusal) -> Text {

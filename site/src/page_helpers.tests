@@ -1,4 +1,4 @@
-import test_tabs { BrowserTab, css }
+import test_tabs { BrowserTab, becomes_true, css }
 
 pub fn plate(word: Str) -> Text { css(".plate[aria-label^='{word},']") }
 
@@ -17,3 +17,23 @@ pub fn prompt(tab: BrowserTab) -> Text { tab.texts(css(".prompt")).join("") }
 pub fn score(tab: BrowserTab) -> Text { tab.texts(css(".tips, .swaps-left")).join(", ") }
 
 pub fn loops(tab: BrowserTab) -> Text { tab.texts(css(".loops li")).join(", ") }
+
+pub fn wait_for_spooner(tab: BrowserTab) {
+  expect prompt(tab) == "Monsieur Spooner is serving…"
+  expect becomes_true(30s, () => prompt(tab) != "Monsieur Spooner is serving…")
+}
+
+// On Monday, this takes the open loop of 6, and then opens a loop of 4 for the other waiter.
+pub fn open_the_pork_chops(tab: BrowserTab) {
+  restore(tab, "deep fried crab dressed snow")
+  swap(tab, "chork", "sango")
+}
+
+// Spooner hands back the loop of 4, and gets the last loop of 6 for it.
+pub fn win_monday(tab: BrowserTab) {
+  open_the_pork_chops(tab)
+  wait_for_spooner(tab)
+  restore(tab, "pork chops")
+  swap(tab, "bame", "gead")
+  wait_for_spooner(tab)
+}

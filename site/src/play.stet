@@ -1,14 +1,22 @@
 // The game that's on the screen, and the swap that someone is in the middle of making.
+import worker
 import ./game { Game }
 import ./narration
-import ./service { Swap }
+import ./opponent { Opponent }
+import ./service { Service, Swap }
+import ./solver { Advice }
 import ./week { Night }
+
+// Spooner is never quicker than this, so that each of his swaps can be followed.
+const spooners_pace = 1300ms
 
 // Something in the dining room that can be pressed.
 pub type Target = plate(word: Int) | coin(Swap)
 
 pub var evening = Night.monday.evening()
 pub var game = Game(@evening.start)
+pub var opponent = Opponent.spooner
+pub var hint: Advice? = none
 
 // This is the first word of a swap, while the second is being chosen.
 pub var picked: Int? = none
@@ -17,7 +25,8 @@ pub var complaint: Text? = none
 
 pub live now = @game.now()
 pub live is_over = @now.is_over()
-pub live can_move = not @is_over
+pub live is_spooners_turn = not @is_over and not @opponent.people().has(@now.turn)
+pub live can_move = not @is_over and not @is_spooners_turn
 
 // This says what pressing the thing under the pointer, or the focus, would do.
 pub live preview = if @can_move and swap_in_mind() is some(swap) {
@@ -66,5 +75,51 @@ pub fn put_down() {
 }
 
 fn make(swap: Swap) {
-  if @game.play(swap) { put_down() }
+  if @game.play(swap) { forget_position() }
+}
+
+// Drops everything that was about the position that has just gone.
+fn forget_position() {
+  put_down()
+  ask_for_hint.stop()
+  @hint = none
+}
+
+// Undoes the last swap that a person made, and any of Spooner's since.
+pub fn take_back() {
+  if @game.last_swap_by(@opponent.people()) is some(moment) { @game.rewind(moment) }
+  forget_position()
+}
+
+pub fn start_over() {
+  @game = Game(@evening.start)
+  forget_position()
+}
+
+pub fn play_against(chosen: Opponent) {
+  if chosen == @opponent { return }
+  @opponent = chosen
+  start_over()
+}
+
+pub action ask_for_hint() {
+  skip if running
+
+  put_down()
+  @hint = await think(@now)
+}
+
+task spooner_serves {
+  run while @is_spooners_turn
+  restart on @now
+
+  started = Clock.monotonic()
+  advice = await think(@now) else return
+  await sleep(max(spooners_pace - (Clock.monotonic() - started), 0s))
+  make(advice.swap)
+}
+
+// The search runs in a worker so that the page stays lively, or here if a worker can't be had.
+fn think(take position: Service) -> Advice? {
+  await worker.run(() => solver.advise(position)) else solver.advise(position)
 }

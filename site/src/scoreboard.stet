@@ -1,5 +1,7 @@
 // The two waiters' tips, the swaps that are left, and the loops on the board.
 import ./dining_room { loop_color }
+import ./opponent { waiter_name }
+import ./play
 import ./service { Service, Waiter }
 
 pub view Scoreboard(now: Service, supply: Int) {
@@ -17,9 +19,7 @@ view WaiterCard(now: Service, waiter: Waiter) {
   <div class="waiter by-{waiter.name}" class.on-duty={now.turn == waiter and not now.is_over()}>
     <Portrait waiter={waiter}/>
     <div>
-      <div class="name">
-        if waiter == :you { "Blue" } else { "Red" }
-      </div>
+      <div class="name">{waiter_name(play.opponent, waiter)}</div>
       <div class="tips">
         <b key={now.tips(waiter)}>"{now.tips(waiter)}"</b>
         if now.tips(waiter) == 1 { " tip" } else { " tips" }

@@ -53,6 +53,10 @@ pub fn Service.open(room: Room, board: Board, swaps: Size) -> Service? {
 
 pub fn Service.tips(self, waiter: Waiter) -> Int { @served_by.count(server => server == waiter) }
 
+pub fn Service.lead(self, waiter: Waiter) -> Int { @tips(waiter) - @tips(waiter.other()) }
+
+pub fn Service.leader(self) -> Waiter? { Waiter.all.first_where(waiter => @lead(waiter) > 0) }
+
 // Returns how many words this swap would restore.
 pub fn Service.tips_for(self, swap: Swap) -> Int {
   Int(@board.sounds[swap.a] == swap.b) + Int(@board.sounds[swap.b] == swap.a)

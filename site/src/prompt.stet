@@ -1,0 +1,33 @@
+// The line above the dining room, which says what to do next or what a swap would do.
+import ./narration
+import ./opponent { verdict }
+import ./play
+
+pub view Prompt() {
+  <p
+    class="prompt"
+    role="status"
+    class.complaint={play.preview is none and play.complaint is not none}
+  >
+    {play.preview else play.complaint else next_step()}
+  </p>
+}
+
+fn next_step() -> Text {
+  (menu, now) = (play.evening.menu, play.now)
+  if play.is_over {
+    return "{narration.why_over(now)} {verdict(play.opponent, now)}."
+  }
+
+  if play.is_spooners_turn { return "Monsieur Spooner is serving…" }
+  if play.hint is some(advice) { return narration.hint(menu, now, advice) }
+  if play.picked is some(word) {
+    return "Swap {narration.quoted(menu, now, word)} with one of the ringed words."
+  }
+
+  if now.has_tip_showing() {
+    "Press a coin to send a sound home for a tip, or pick two words to split the loop another way."
+  } else {
+    "No tip is showing. Pick two words at neighboring tables, and open a loop for the other waiter."
+  }
+}
