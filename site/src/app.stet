@@ -1,11 +1,12 @@
 import icons { Icon }
 import ./dining_room { DiningRoom }
+import ./order_pad { OrderPad, Sacrifices }
 import ./play
 import ./prompt { Prompt }
 import ./scoreboard { LoopList, Scoreboard }
 
 view Page() {
-  <div class="bistro dark" on.keydown.escape={play.put_down()}>
+  <div class="bistro dark" on.keydown.escape={play.look_at(none)}>
     <header>
       <h1><span>"Ch"</span>"ork " <span>"P"</span>"ops " <small>"for Table Two"</small></h1>
       <div class="segmented" role="group" aria-label="Opponent">
@@ -20,12 +21,16 @@ view Page() {
     <main>
       <div class="floor-side">
         <Prompt/>
-        <DiningRoom menu={play.evening.menu} now={play.now}/>
-        <LoopList now={play.now}/>
+        <DiningRoom menu={play.evening.menu} now={play.shown}/>
+        <LoopList now={play.shown}/>
       </div>
       <div class="desk">
-        <div class="score"><Scoreboard now={play.now} supply={play.evening.start.swaps_left}/></div>
+        <div class="score">
+          <Scoreboard now={play.shown} supply={play.evening.start.swaps_left}/>
+        </div>
         <Actions/>
+        <Sacrifices/>
+        <OrderPad/>
       </div>
     </main>
   </div>

@@ -23,10 +23,14 @@ pub var picked: Int? = none
 var pointed_at: Target? = none
 pub var complaint: Text? = none
 
+// This is the moment that's on show, while someone is looking back.
+pub var looking_at: Int? = none
+
 pub live now = @game.now()
+pub live shown = @game.moments[@looking_at else @game.swaps_made()]
 pub live is_over = @now.is_over()
 pub live is_spooners_turn = not @is_over and not @opponent.people().has(@now.turn)
-pub live can_move = not @is_over and not @is_spooners_turn
+pub live can_move = not @is_over and not @is_spooners_turn and @looking_at is none
 
 // This says what pressing the thing under the pointer, or the focus, would do.
 pub live preview = if @can_move and swap_in_mind() is some(swap) {
@@ -68,7 +72,7 @@ fn pick(word: Int) {
   if @complaint is none { @picked = word }
 }
 
-pub fn put_down() {
+fn put_down() {
   @picked = none
   @pointed_at = none
   @complaint = none
@@ -83,6 +87,12 @@ fn forget_position() {
   put_down()
   ask_for_hint.stop()
   @hint = none
+  @looking_at = none
+}
+
+pub fn look_at(moment: Int?) {
+  forget_position()
+  @looking_at = moment
 }
 
 // Undoes the last swap that a person made, and any of Spooner's since.
@@ -110,7 +120,7 @@ pub action ask_for_hint() {
 }
 
 task spooner_serves {
-  run while @is_spooners_turn
+  run while @is_spooners_turn and @looking_at is none
   restart on @now
 
   started = Clock.monotonic()

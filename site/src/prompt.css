@@ -1,7 +1,9 @@
 /* It always has room for its longest message, so the tables never move under the pointer. */
 .prompt {
-  display: grid;
-  place-content: center;
+  display: flex;
+  align-items: center;
+  justify-content: center;
+  gap: 0.8rem;
   min-height: 3.2rem;
   margin: 0;
   padding: 0.2rem 1rem;

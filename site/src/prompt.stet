@@ -9,7 +9,12 @@ pub view Prompt() {
     role="status"
     class.complaint={play.preview is none and play.complaint is not none}
   >
-    {play.preview else play.complaint else next_step()}
+    if play.looking_at is some(moment) {
+      "This is the room after swap {moment}. "
+      <button class="small primary" on.click={play.look_at(none)}>"Back to the game"</button>
+    } else {
+      {play.preview else play.complaint else next_step()}
+    }
   </p>
 }
 

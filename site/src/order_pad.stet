@@ -1,0 +1,65 @@
+// The record of the evening: every swap, and what Spooner has to say about his sacrifices.
+import ./narration
+import ./opponent { waiter_name }
+import ./play
+import ./sacrifice
+
+pub view OrderPad() {
+  <section class="order-pad" aria-label="Order pad">
+    <h2>"Order pad"</h2>
+    if play.game.swaps_made() == 0 {
+      <p>"Each swap is written here. Press one to see the room as it was."</p>
+    }
+    <ol follow={play.game.swaps_made()}>
+      for number in 1..=play.game.swaps_made() { <SwapLine number={number}/> }
+    </ol>
+  </section>
+}
+
+view SwapLine(number: Int) {
+  after = play.game.moments.get(number) else return
+  swap = after.last_swap else return
+  before = play.game.moments[number - 1]
+
+  <li class="by-{before.turn.name}">
+    <LookBack moment={number} class="plain line">
+      <span class="count">"{number}"</span>
+      <span>
+        <b>{waiter_name(play.opponent, before.turn)}</b>
+        " made {narration.both_words(play.evening.menu, after, swap)}"
+        <small>{narration.effect(before, swap, after)}</small>
+      </span>
+      if before.tips_for(swap) > 0 { <b class="earned">"+{before.tips_for(swap)}"</b> }
+    </LookBack>
+  </li>
+}
+
+pub view Sacrifices() {
+  live found = if play.opponent == :spooner { sacrifice.find_all(play.game) } else { [] }
+
+  if not @found.is_empty() {
+    <section class="sacrifices" aria-label="Spooner explains" follow={@found.size}>
+      <h2>"Spooner explains"</h2>
+      for made in @found key made.gift.start {
+        <blockquote>{made.explanation()}</blockquote>
+        <div class="row">
+          <LookBack moment={made.gift.start} class="small">"Show the gift"</LookBack>
+          <LookBack moment={made.prize.start} class="small">"Show the prize"</LookBack>
+        </div>
+      }
+    </section>
+  }
+}
+
+// This button shows the room as it was at some moment, and a second press comes back.
+view LookBack(moment: Int, children: view(), ...button) {
+  live is_shown = play.looking_at == moment
+
+  <button
+    aria-pressed={@is_shown}
+    on.click={play.look_at(if @is_shown { none } else { moment })}
+    ...
+  >
+    children()
+  </button>
+}
