@@ -1,4 +1,5 @@
 import icons { Icon }
+import ./calendar { Calendar, EveningCard }
 import ./dining_room { DiningRoom }
 import ./order_pad { OrderPad, Sacrifices }
 import ./play
@@ -9,6 +10,7 @@ view Page() {
   <div class="bistro dark" on.keydown.escape={play.look_at(none)}>
     <header>
       <h1><span>"Ch"</span>"ork " <span>"P"</span>"ops " <small>"for Table Two"</small></h1>
+      <Calendar/>
       <div class="segmented" role="group" aria-label="Opponent">
         <button aria-pressed={play.opponent == :spooner} on.click={play.play_against(:spooner)}>
           "Play Spooner"
@@ -21,7 +23,11 @@ view Page() {
     <main>
       <div class="floor-side">
         <Prompt/>
-        <DiningRoom menu={play.evening.menu} now={play.shown}/>
+        <DiningRoom
+          key={play.evening.menu.dishes.map(dish => dish.name).join(",")}
+          menu={play.evening.menu}
+          now={play.shown}
+        />
         <LoopList now={play.shown}/>
       </div>
       <div class="desk">
@@ -29,6 +35,7 @@ view Page() {
           <Scoreboard now={play.shown} supply={play.evening.start.swaps_left}/>
         </div>
         <Actions/>
+        <EveningCard/>
         <Sacrifices/>
         <OrderPad/>
       </div>

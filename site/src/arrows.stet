@@ -35,14 +35,14 @@ pub fn route_all(plan: FloorPlan, now: Service) -> List<Arrow> {
   routed
 }
 
-// A coin lies on each arrow that offers a tip.
+// A coin lies on each arrow that offers a tip, while there's a swap left to take it with.
 pub data Coin { key from: Int, to: Int, center: Point }
 
 // Puts each coin as near the middle of its arrow as it can be without covering anything.
 pub fn place_coins(plan: FloorPlan, now: Service, routed: [Arrow]) -> List<Coin> {
   var coins = List<Coin>()
   for arrow in routed {
-    if not now.offers_tip(arrow.from) { continue }
+    if now.swaps_left == 0 or not now.offers_tip(arrow.from) { continue }
     best =
       arrow.points.min_by(point => (covered(plan, coins, point), point.distance_to(arrow.middle())))
     coins.push(Coin { from: arrow.from, to: arrow.to, center: best else arrow.middle() })

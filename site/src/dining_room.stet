@@ -27,12 +27,11 @@ pub view DiningRoom(menu: Menu, now: Service) {
   >
     <scenery.Floor plan={@plan} room={now.room}/>
     for table, center in @plan.tables key table {
-      is_served = now.room.words_at(table).all(word => now.board.is_restored(word))
       <scenery.Table
         center={center}
         number={table + 1}
         dish={menu.dishes[table]}
-        is_served={is_served}
+        is_served={now.is_served(table)}
       />
     }
     for arrow in @routed {

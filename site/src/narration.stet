@@ -52,6 +52,22 @@ pub fn why_over(end: Service) -> Text {
   "The garbled words that remain have no neighbors left to swap with."
 }
 
+// Says what the tables that were never served had to eat.
+pub fn leftovers(menu: Menu, end: Service) -> Text {
+  var sentences = List<Text>()
+  for table in 0..end.room.table_count() {
+    if end.is_served(table) { continue }
+    dish = end.room.words_at(table).map(word => menu.as_served(end.board, word).text()).join(" ")
+    sentences.push("{wording.table_name(table)} got “{dish}.”")
+  }
+
+  if sentences.is_empty() {
+    "Everyone got what they ordered, even Table Two."
+  } else {
+    sentences.join(" ")
+  }
+}
+
 pub fn excuse(refusal: Refusal) -> Text {
   match refusal {
     :no_swaps_left => "There are no swaps left."

@@ -1,8 +1,10 @@
 // The game that's on the screen, and the swap that someone is in the middle of making.
 import worker
 import ./game { Game }
+import ./kitchen
 import ./narration
 import ./opponent { Opponent }
+import ./progress
 import ./service { Service, Swap }
 import ./solver { Advice }
 import ./week { Night }
@@ -13,10 +15,13 @@ const spooners_pace = 1300ms
 // Something in the dining room that can be pressed.
 pub type Target = plate(word: Int) | coin(Swap)
 
-pub var evening = Night.monday.evening()
+// The night is none for pot luck.
+pub var night: Night? = progress.first_night_to_win()
+pub var evening = progress.first_night_to_win().evening()
 pub var game = Game(@evening.start)
 pub var opponent = Opponent.spooner
 pub var hint: Advice? = none
+var had_help = false
 
 // This is the first word of a swap, while the second is being chosen.
 pub var picked: Int? = none
@@ -79,7 +84,10 @@ fn put_down() {
 }
 
 fn make(swap: Swap) {
-  if @game.play(swap) { forget_position() }
+  if not @game.play(swap) { return }
+  forget_position()
+  has_beaten_spooner = @is_over and @opponent == :spooner and @now.leader() == :you
+  if has_beaten_spooner and @night is some(night) { progress.note_win(night, @had_help) }
 }
 
 // Drops everything that was about the position that has just gone.
@@ -98,12 +106,22 @@ pub fn look_at(moment: Int?) {
 // Undoes the last swap that a person made, and any of Spooner's since.
 pub fn take_back() {
   if @game.last_swap_by(@opponent.people()) is some(moment) { @game.rewind(moment) }
+  @had_help = true
   forget_position()
 }
 
 pub fn start_over() {
   @game = Game(@evening.start)
+  @had_help = false
   forget_position()
+}
+
+pub action open_evening(chosen: Night?) {
+  restart if running
+
+  @evening = if chosen is some(night) { night.evening() } else { await cook_pot_luck() }
+  @night = chosen
+  start_over()
 }
 
 pub fn play_against(chosen: Opponent) {
@@ -117,6 +135,7 @@ pub action ask_for_hint() {
 
   put_down()
   @hint = await think(@now)
+  @had_help = true
 }
 
 task spooner_serves {
@@ -132,4 +151,9 @@ task spooner_serves {
 // The search runs in a worker so that the page stays lively, or here if a worker can't be had.
 fn think(take position: Service) -> Advice? {
   await worker.run(() => solver.advise(position)) else solver.advise(position)
+}
+
+fn cook_pot_luck() -> kitchen.Evening {
+  seed = Random.below(1_000_000_000)
+  await worker.run(() => kitchen.pot_luck(seed)) else kitchen.pot_luck(seed)
 }

@@ -57,6 +57,10 @@ pub fn Service.lead(self, waiter: Waiter) -> Int { @tips(waiter) - @tips(waiter.
 
 pub fn Service.leader(self) -> Waiter? { Waiter.all.first_where(waiter => @lead(waiter) > 0) }
 
+pub fn Service.is_served(self, table: Int) -> Bool {
+  @room.words_at(table).all(word => @board.is_restored(word))
+}
+
 // Returns how many words this swap would restore.
 pub fn Service.tips_for(self, swap: Swap) -> Int {
   Int(@board.sounds[swap.a] == swap.b) + Int(@board.sounds[swap.b] == swap.a)

@@ -1,16 +1,19 @@
 // The seven nights of the week. Each can be won against perfect play, and each teaches one idea.
+import json { Json }
 import ./kitchen { Evening, Plan }
 import ./service { Swap }
 
 pub table Night | title: Str  | lesson: Str {
-  monday        | "Monday"    | "A loop's last correction puts two words right. Try to be the one who serves it."
+  monday        | "Monday"    | "The kitchen has shuffled every word's first sound, and the arrows show where each belongs. Put more words right than Spooner does."
   tuesday       | "Tuesday"   | "Whoever takes the last tip has to open the next loop. Must that be you?"
-  wednesday     | "Wednesday" | "A pair that you leave shut today is something cheap to offer later."
+  wednesday     | "Wednesday" | "You don't have to finish a loop. A pair that you leave shut is cheap to offer later."
   thursday      | "Thursday"  | "There are four tips for the taking. Look at the long loops before you touch them."
   friday        | "Friday"    | "It's a full house. Generosity may have to become a habit."
   saturday      | "Saturday"  | "The kitchen closes early, and not everyone will eat. Count the swaps."
   sunday        | "Sunday"    | "Both waiters have gifts to give, and one of them is going to regret it."
 }
+
+pub Night is Json
 
 pub fn Night.evening(self) -> Evening {
   match self {

@@ -1,0 +1,60 @@
+// Choosing an evening, and the card that introduces it and then gives its result.
+import icons { Icon }
+import ./narration
+import ./opponent { verdict }
+import ./play
+import ./progress
+import ./week { Night }
+
+pub view Calendar() {
+  <div class="segmented calendar" role="group" aria-label="Evening">
+    for night in Night.all {
+      mark = progress.mark_for(night)
+      <button
+        aria-label={if mark is some(earned) { "{night.title}, {earned.name}" } else { night.title }}
+        aria-pressed={play.night == night}
+        on.click={if play.night != night or play.open_evening.running { play.open_evening(night) }}
+      >
+        {night.title[..3]}
+        if mark is some(earned) {
+          <Icon class="mark" name={if earned == :starred { icons.star } else { icons.check }}/>
+        }
+      </button>
+    }
+    <button
+      aria-pressed={play.night is none}
+      aria-busy={play.open_evening.running}
+      on.click={play.open_evening(none)}
+    >
+      "Pot luck"
+    </button>
+  </div>
+}
+
+pub view EveningCard() {
+  <section class="evening" class.result={play.is_over}>
+    if play.is_over {
+      <Result/>
+    } else if play.night is some(night) {
+      <h2>"{night.title} night"</h2>
+      <p>{night.lesson}</p>
+    } else {
+      <h2>"Pot luck"</h2>
+      <p>"It's a new room every time, and there's always a way for the first waiter to win."</p>
+    }
+  </section>
+}
+
+view Result() {
+  live is_done_here = play.opponent == :friend or play.now.leader() == :you
+
+  <h2>{verdict(play.opponent, play.now)}</h2>
+  <p>{narration.leftovers(play.evening.menu, play.now)}</p>
+  if not @is_done_here {
+    <button class="primary" on.click={play.start_over()}>"Try again"</button>
+  } else if play.night?.next() is some(next) {
+    <button class="primary" on.click={play.open_evening(next)}>"On to {next.title}"</button>
+  } else {
+    <button class="primary" on.click={play.open_evening(none)}>"Deal a pot luck"</button>
+  }
+}

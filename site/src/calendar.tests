@@ -1,0 +1,96 @@
+import test_tabs { BrowserTab, becomes_true, css, open_tab, wait }
+import ./page_helpers { loops, prompt, restore, score, swap, wait_for_spooner, win_monday }
+
+with test_tabs
+
+fn follow_the_hints(tab: BrowserTab) {
+  while tab.count(css(".result")) == 0 {
+    if tab.is_disabled("Hint") {
+      wait_for_spooner(tab)
+      continue
+    }
+
+    tab.click("Hint")
+    expect becomes_true(30s, () => prompt(tab).starts_with("Try"))
+    pieces = prompt(tab).replace("“", "|").replace("”", "|")
+    words = pieces.split('|').list()
+    swap(tab, words[1], words[3])
+  }
+}
+
+test "an unaided win earns a star, and the page reopens at the next night" {
+  tab = open_tab("/")
+  win_monday(tab)
+  expect tab.is_visible("Monday, starred")
+  expect tab.is_visible("Everyone got what they ordered, even Table Two.")
+  if each(true, false) { tab.reload() } else { tab.click("On to Tuesday") }
+  expect tab.is_visible("Tuesday night") and tab.is_visible("Monday, starred")
+  expect loops(tab) == "5 open, 5 shut, 2 shut" and score(tab) == "0 tips, 0 tips, 14 swaps left"
+}
+
+test "following the hints wins by the margin that they promise, but earns no star" {
+  set_time_limit(120s)
+  tab = open_tab("/")
+  tab.click("Thursday")
+  follow_the_hints(tab)
+  expect tab.is_visible("You win, 12 to 8") and tab.is_visible("Thursday, won")
+}
+
+test "Saturday ends when its swaps run out" {
+  set_time_limit(120s)
+  tab = open_tab("/")
+  tab.click("Saturday")
+  follow_the_hints(tab)
+  expect prompt(tab) == "The swaps have run out. You win, 9 to 4."
+  expect tab.count(css(".line")) == 13 and tab.count(css(".ticket.spent")) == 13
+  expect tab.count(css(".coin")) == 0
+}
+
+test "greed loses on Tuesday, and a loss leaves no mark" {
+  tab = open_tab("/")
+  tab.click("Tuesday")
+  restore(tab, "fried calamari pork deep")
+  swap(tab, "hoked", "rame")
+  wait_for_spooner(tab)
+  expect tab.is_visible("Spooner wins, 7 to 5") and tab.count(css(".mark")) == 0
+  tab.click("Try again")
+  expect score(tab) == "0 tips, 0 tips, 14 swaps left"
+}
+
+test "beating a friend leaves no mark, and a stranded table's dinner is named" {
+  tab = open_tab("/")
+  tab.click("Play a friend")
+  restore(tab, "deep fried crab dressed snow")
+  swap(tab, "chork", "sango")
+  restore(tab, "chops pork")
+  swap(tab, "bame", "gead")
+  restore(tab, "garlic bread")
+  expect tab.is_visible("Blue wins, 8 to 2") and tab.count(css(".mark")) == 0
+  expect tab.texts(css(".result p"))
+    == ["Table One got “bame flilled luttered grobster.” Table Three got “sango morbet.”"]
+}
+
+test "pot luck deals a room that the hints can win" {
+  set_time_limit(120s)
+  tab = open_tab("/")
+  tab.click(css("button", text: "Pot luck"))
+  expect becomes_true(30s, () => tab.texts(css(".evening h2")) == ["Pot luck"])
+  follow_the_hints(tab)
+  expect tab.has_text(css(".result h2"), "You win") and tab.is_visible("Deal a pot luck")
+}
+
+test "a night that's chosen while pot luck is cooking isn't replaced by it" {
+  tab = open_tab("/")
+  tab.click(css("button", text: "Pot luck"))
+  night = each("Monday", "Tuesday")
+  tab.click(night)
+  wait(5s)
+  expect tab.is_visible("{night} night")
+}
+
+test "pressing the night or the opponent that's already chosen keeps the game" {
+  tab = open_tab("/")
+  restore(tab, "deep")
+  tab.click(each("Monday", "Play Spooner"))
+  expect score(tab) == "1 tip, 0 tips, 17 swaps left"
+}
