@@ -15,8 +15,17 @@
   --rival: #c2372f;
 }
 
-body {
-  background: var(--wall);
+body { background: var(--wall) }
+
+/* Stet's look takes its surfaces from these. */
+.dark {
+  --background: var(--wall);
+  --card: var(--panel);
+  --popover: var(--panel);
+  --muted: #24433e;
+  --secondary: #24433e;
+  --accent: #2f5a50;
+  --muted-foreground: #b9cbc5;
 }
 
 /* Open loops have warm colors, and shut ones have cool colors. */

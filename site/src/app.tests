@@ -28,7 +28,7 @@ test "coins collect a whole loop, which serves both of its tables" {
   tab = open_tab("/")
   restore(tab, "deep fried crab dressed")
   expect tab.count(css(".dinner")) == 0
-  restore(tab, "snow")
+  restore(tab, "calamari")
   expect score(tab) == "6 tips, 0 tips, 13 swaps left"
   expect tab.texts(css(".dinner")) == ["🦑", "🦀"] and tab.count(css(".coin")) == 0
 }
@@ -51,7 +51,7 @@ test "a swap that isn't allowed is explained, and costs nothing" {
   tab = open_tab("/")
   tab.click(plate("chork"))
   expect prompt(tab) == "While a tip is showing, both words have to be in the same open loop."
-  restore(tab, "deep fried crab dressed snow")
+  restore(tab, "deep fried crab dressed calamari")
   tab.click(plate("deep"))
   expect prompt(tab) == "That word is right now, and it stays that way."
   swap(tab, "chork", each("pops", "gead"))

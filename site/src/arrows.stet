@@ -1,7 +1,7 @@
 // Routes an arrow from each misplaced sound to its home, around whatever is in the way.
 import ./floor_plan { FloorPlan }
 import ./geometry { Area, Point }
-import ./service { Service }
+import ./service { Service, Swap }
 
 // An arrow is an arc, which may bend by any of these angles.
 const bends = [20.0, 35.0, 50.0, 62.0, 75.0, 88.0, 6.0, -12.0, -25.0, -40.0, -55.0, -70.0, -85.0]
@@ -36,19 +36,34 @@ pub fn route_all(plan: FloorPlan, now: Service) -> List<Arrow> {
 }
 
 // A coin lies on each arrow that offers a tip, while there's a swap left to take it with.
-pub data Coin { key from: Int, to: Int, center: Point }
+pub data Coin { from: Int, to: Int, tips: Int, center: Point }
 
 // Puts each coin as near the middle of its arrow as it can be without covering anything.
 pub fn place_coins(plan: FloorPlan, now: Service, routed: [Arrow]) -> List<Coin> {
   var coins = List<Coin>()
   for arrow in routed {
     if now.swaps_left == 0 or not now.offers_tip(arrow.from) { continue }
-    best =
-      arrow.points.min_by(point => (covered(plan, coins, point), point.distance_to(arrow.middle())))
-    coins.push(Coin { from: arrow.from, to: arrow.to, center: best else arrow.middle() })
+
+    // The two arrows of a pair stand for the same swap, so they share a coin.
+    tips = now.tips_for(Swap { a: arrow.from, b: arrow.to })
+    if tips == 2 and arrow.from < arrow.to { continue }
+    best = arrow.points.min_by(
+      point => (
+        covered(plan, coins, point),
+        is_at_crossing(routed, point),
+        point.distance_to(arrow.middle()),
+      )
+    )
+    coins.push(Coin { from: arrow.from, to: arrow.to, tips, center: best else arrow.middle() })
   }
 
   coins
+}
+
+// Nobody could tell which arrow a coin belonged to if it lay here.
+fn is_at_crossing(routed: [Arrow], point: Point) -> Bool {
+  routed.count(arrow => arrow.points.any(other => other.distance_to(point) < coin_spacing / 2.0))
+    > 1
 }
 
 fn covered(plan: FloorPlan, coins: [Coin], point: Point) -> Int {

@@ -60,7 +60,7 @@ test "greed loses on Tuesday, and a loss leaves no mark" {
 test "beating a friend leaves no mark, and a stranded table's dinner is named" {
   tab = open_tab("/")
   tab.click("Play a friend")
-  restore(tab, "deep fried crab dressed snow")
+  restore(tab, "deep fried crab dressed calamari")
   swap(tab, "chork", "sango")
   restore(tab, "chops pork")
   swap(tab, "bame", "gead")

@@ -32,7 +32,7 @@ text { fill: var(--ink); font: bold 25px var(--font-heading) }
 .sound rect { fill: var(--loop); transition: fill 0.3s }
 .sound.restored rect { fill: var(--gold); opacity: 0; transition: opacity 0.3s 0.45s }
 
-.plate, .coin { outline: none }
+.plate, .coin { opacity: 1; outline: none; cursor: default }
 [aria-disabled="false"]:not(.restored) { cursor: pointer }
 
 /* This is the area that a finger can hit, and it doubles as the ring around a plate or a coin. */
@@ -41,12 +41,13 @@ text { fill: var(--ink); font: bold 25px var(--font-heading) }
 .just-swapped .reach { fill: #ffffff24 }
 .hinted .reach { stroke: #7dff9b; stroke-width: 6; animation: appear 0.6s 5 alternate }
 [aria-disabled="false"]:not(.restored):hover .reach { fill: #fff3 }
+.in-mind .reach { stroke: white; stroke-dasharray: none }
 .plate[aria-pressed="true"] .reach { stroke: var(--gold); stroke-width: 7 }
 .plate:focus-visible .reach, .coin:focus-visible .reach { fill: #fff7; stroke: white }
 
 .metal { animation: mint 0.3s 0.4s backwards }
 .metal circle { fill: var(--gold); stroke: #9a6a0c; stroke-width: 3 }
-.metal path { fill: #9a6a0c }
+.metal text { font-size: 19px; text-anchor: middle }
 @keyframes mint { from { scale: 0 } }
 
 .plate .tip { fill: var(--gold); opacity: 0; pointer-events: none; text-anchor: middle; animation: rise 1.4s 0.4s }

@@ -81,6 +81,7 @@ view WordPlate(now: Service, word: Int, plate: Plate) {
     target={:plate(word)}
     class="plate"
     class.partner={@is_partner}
+    class.in-mind={play.swap_in_mind is some(swap) and swap.touches(word)}
     class.hinted={play.hint is some(advice) and advice.swap.touches(word)}
     class.just-swapped={now.last_swap is some(last) and last.touches(word)}
     class.restored={@server is not none}
@@ -123,8 +124,8 @@ view Coin(menu: Menu, coin: arrows.Coin) {
   >
     <circle class="reach" r="26"/>
     <g class="metal">
-      <circle r="17"/>
-      <path d="M 0 -10 L 3 -3 L 10 -3 L 4.5 2 L 6.5 9 L 0 5 L -6.5 9 L -4.5 2 L -10 -3 L -3 -3 Z"/>
+      <circle r="18"/>
+      <text y="6">"+{coin.tips}"</text>
     </g>
   </Pressable>
 }

@@ -25,9 +25,9 @@ pub fn effect(before: Service, swap: Swap, after: Service) -> Text {
   }
 }
 
-// Says what a swap would do, or returns none if it isn't allowed.
-pub fn preview(menu: Menu, now: Service, swap: Swap) -> Text? {
-  after = try now.after(swap)
+// Says what a legal swap would do.
+pub fn preview(menu: Menu, now: Service, swap: Swap) -> Text {
+  after = now.after(swap) else panic("only a legal swap has a preview")
   tips = now.tips_for(swap)
   reward = if tips == 0 { "No tip, so your turn ends" } else { "Earns {wording.tips(tips)}" }
   "Makes {both_words(menu, after, swap)}. {effect(now, swap, after)}. {reward}."

@@ -25,7 +25,7 @@ pub fn wait_for_spooner(tab: BrowserTab) {
 
 // On Monday, this takes the open loop of 6, and then opens a loop of 4 for the other waiter.
 pub fn open_the_pork_chops(tab: BrowserTab) {
-  restore(tab, "deep fried crab dressed snow")
+  restore(tab, "deep fried crab dressed calamari")
   swap(tab, "chork", "sango")
 }
 

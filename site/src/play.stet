@@ -37,14 +37,16 @@ pub live is_over = @now.is_over()
 pub live is_spooners_turn = not @is_over and not @opponent.people().has(@now.turn)
 pub live can_move = not @is_over and not @is_spooners_turn and @looking_at is none
 
-// This says what pressing the thing under the pointer, or the focus, would do.
-pub live preview = if @can_move and swap_in_mind() is some(swap) {
-  narration.preview(@evening.menu, @now, swap)
+// This is the swap that pressing the thing under the pointer, or the focus, would make.
+pub live swap_in_mind: Swap? = if @can_move
+    and swap_pointed_at() is some(swap)
+    and @now.refusal(swap) is none {
+  swap
 } else {
   none
 }
 
-fn swap_in_mind() -> Swap? {
+fn swap_pointed_at() -> Swap? {
   match try @pointed_at {
     :plate(word) => Swap { a: try @picked, b: word }
     :coin(swap) => swap

@@ -4,16 +4,14 @@ import ./opponent { verdict }
 import ./play
 
 pub view Prompt() {
-  <p
-    class="prompt"
-    role="status"
-    class.complaint={play.preview is none and play.complaint is not none}
-  >
+  live preview = play.swap_in_mind.map(swap => narration.preview(play.evening.menu, play.now, swap))
+
+  <p class="prompt" role="status" class.complaint={@preview is none and play.complaint is not none}>
     if play.looking_at is some(moment) {
       "This is the room after swap {moment}. "
       <button class="small primary" on.click={play.look_at(none)}>"Back to the game"</button>
     } else {
-      {play.preview else play.complaint else next_step()}
+      {@preview else play.complaint else next_step()}
     }
   </p>
 }
@@ -30,7 +28,9 @@ fn next_step() -> Text {
     return "Swap {narration.quoted(menu, now, word)} with one of the ringed words."
   }
 
-  if now.has_tip_showing() {
+  if play.game.swaps_made() == 0 {
+    "Each arrow shows where a sound belongs. Press a coin to send one home, or pick two words to swap."
+  } else if now.has_tip_showing() {
     "Press a coin to send a sound home for a tip, or pick two words to split the loop another way."
   } else {
     "No tip is showing. Pick two words at neighboring tables, and open a loop for the other waiter."

@@ -7,7 +7,7 @@
 .cloth { fill: #4d181d; transition: fill 0.8s }
 .stripe { fill: #ffffff0b }
 .hem { fill: none; stroke: #fbf3df40; stroke-width: 2; stroke-dasharray: 1 7; stroke-linecap: round }
-.served .cloth { fill: #8f2d2a }
+.served .cloth { fill: #2f5a50 }
 
 text { text-anchor: middle }
 
