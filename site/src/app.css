@@ -23,6 +23,7 @@ main { display: grid; grid-template-columns: minmax(0, 1fr) 22rem; gap: 1.2rem }
 
 @media (max-width: 960px) {
   .bistro { grid-template-columns: minmax(0, 1fr); padding: 0.5rem }
+  header { gap: 0.3rem 0 }
   h1 { font-size: 1.5rem }
   main { display: flex; flex-direction: column; gap: 0.5rem }
   .floor-side, .desk { display: contents }

@@ -1,6 +1,9 @@
 import icons { Icon }
+import widgets/menus
 import ./calendar { Calendar, EveningCard }
+import ./chimes
 import ./dining_room { DiningRoom }
+import ./help { HelpButton }
 import ./order_pad { OrderPad, Sacrifices }
 import ./play
 import ./prompt { Prompt }
@@ -11,14 +14,8 @@ view Page() {
     <header>
       <h1><span>"Ch"</span>"ork " <span>"P"</span>"ops " <small>"for Table Two"</small></h1>
       <Calendar/>
-      <div class="segmented" role="group" aria-label="Opponent">
-        <button aria-pressed={play.opponent == :spooner} on.click={play.play_against(:spooner)}>
-          "Play Spooner"
-        </button>
-        <button aria-pressed={play.opponent == :friend} on.click={play.play_against(:friend)}>
-          "Play a friend"
-        </button>
-      </div>
+      <HelpButton/>
+      <Options/>
     </header>
     <main>
       <div class="floor-side">
@@ -41,6 +38,22 @@ view Page() {
       </div>
     </main>
   </div>
+}
+
+view Options() {
+  <menus.Menu class="ghost icon" aria-label="Options">
+    view label() { <Icon name={icons.settings}/> }
+    <menus.RadioItem checked={play.opponent == :spooner} on.click={play.play_against(:spooner)}>
+      "Play Spooner"
+    </menus.RadioItem>
+    <menus.RadioItem checked={play.opponent == :friend} on.click={play.play_against(:friend)}>
+      "Play a friend"
+    </menus.RadioItem>
+    <hr/>
+    <menus.CheckboxItem checked={chimes.are_on} on.click={chimes.toggle()}>
+      "Chimes"
+    </menus.CheckboxItem>
+  </menus.Menu>
 }
 
 view Actions() {

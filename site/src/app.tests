@@ -1,6 +1,7 @@
 import test_tabs { css, open_tab, wait }
 import ./page_helpers {
-  loops, open_the_pork_chops, plate, prompt, restore, score, swap, wait_for_spooner, win_monday,
+  choose_option, loops, open_the_pork_chops, plate, prompt, restore, score, swap, wait_for_spooner,
+  win_monday,
 }
 
 with test_tabs
@@ -126,7 +127,7 @@ test "a hint marks two words and counts the tips already earned, and goes after 
 
 test "a friend makes Red's swaps, and can't swap straight back" {
   tab = open_tab("/")
-  tab.click("Play a friend")
+  choose_option(tab, "Play a friend")
   open_the_pork_chops(tab)
   wait(5s)
   swap(tab, "sork", "chango")
@@ -135,4 +136,23 @@ test "a friend makes Red's swaps, and can't swap straight back" {
   tab.click("Take back")
   expect score(tab) == "6 tips, 1 tip, 11 swaps left"
   expect tab.texts(css(".waiter .name")) == ["Blue", "Red"]
+}
+
+test "reading the rules leaves the game as it was" {
+  tab = open_tab("/")
+  restore(tab, "deep")
+  tab.click("How to play")
+  expect tab.is_visible("Spooner's secret")
+  tab.click("To the tables")
+  expect not tab.is_visible("Spooner's secret") and score(tab) == "1 tip, 0 tips, 17 swaps left"
+}
+
+test "the chimes stay off after a reload" {
+  tab = open_tab("/")
+  tab.click("Options")
+  expect tab.is_checked("Chimes")
+  tab.click("Chimes")
+  tab.reload()
+  tab.click("Options")
+  expect not tab.is_checked("Chimes")
 }

@@ -1,5 +1,7 @@
 import test_tabs { BrowserTab, becomes_true, css, open_tab, wait }
-import ./page_helpers { loops, prompt, restore, score, swap, wait_for_spooner, win_monday }
+import ./page_helpers {
+  choose_option, loops, prompt, restore, score, swap, wait_for_spooner, win_monday,
+}
 
 with test_tabs
 
@@ -59,7 +61,7 @@ test "greed loses on Tuesday, and a loss leaves no mark" {
 
 test "beating a friend leaves no mark, and a stranded table's dinner is named" {
   tab = open_tab("/")
-  tab.click("Play a friend")
+  choose_option(tab, "Play a friend")
   restore(tab, "deep fried crab dressed calamari")
   swap(tab, "chork", "sango")
   restore(tab, "chops pork")
@@ -91,6 +93,7 @@ test "a night that's chosen while pot luck is cooking isn't replaced by it" {
 test "pressing the night or the opponent that's already chosen keeps the game" {
   tab = open_tab("/")
   restore(tab, "deep")
-  tab.click(each("Monday", "Play Spooner"))
+  tab.click("Monday")
+  choose_option(tab, "Play Spooner")
   expect score(tab) == "1 tip, 0 tips, 17 swaps left"
 }

@@ -12,6 +12,11 @@ pub fn restore(tab: BrowserTab, words: Str) {
   for word in words.split(' ') { tab.click("Restore {word}") }
 }
 
+pub fn choose_option(tab: BrowserTab, option: Str) {
+  tab.click("Options")
+  tab.click(option)
+}
+
 pub fn prompt(tab: BrowserTab) -> Text { tab.texts(css(".prompt")).join("") }
 
 pub fn score(tab: BrowserTab) -> Text { tab.texts(css(".tips, .swaps-left")).join(", ") }

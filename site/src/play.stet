@@ -1,5 +1,6 @@
 // The game that's on the screen, and the swap that someone is in the middle of making.
 import worker
+import ./chimes
 import ./game { Game }
 import ./kitchen
 import ./narration
@@ -86,7 +87,9 @@ fn put_down() {
 }
 
 fn make(swap: Swap) {
+  tips = @now.tips_for(swap)
   if not @game.play(swap) { return }
+  chimes.announce_swap(tips)
   forget_position()
   has_beaten_spooner = @is_over and @opponent == :spooner and @now.leader() == :you
   if has_beaten_spooner and @night is some(night) { progress.note_win(night, @had_help) }

@@ -43,3 +43,9 @@
 .loops li { display: flex; align-items: center; gap: 2px; margin: 0; color: var(--loop) }
 .loops span { margin-left: 0.3rem }
 .bead { width: 0.55rem; height: 0.55rem; border-radius: 50%; background: var(--loop) }
+
+@media (max-width: 960px) {
+  .portrait { width: 2.6rem }
+  .waiter { padding-block: 0.1rem }
+  .loops { min-height: 3rem; align-content: center }
+}
