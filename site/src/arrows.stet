@@ -16,10 +16,12 @@ pub fn Arrow.path(self) -> Text { "M " + @points.map(point => point.text()).join
 
 pub fn Arrow.middle(self) -> Point { @points[@points.size / 2] }
 
+fn Arrow.tip(self) -> Point { @points[@points.size - 1] }
+
 // Gives the transform that puts an arrowhead at the arrow's end.
 pub fn Arrow.head(self) -> Text {
-  (before, tip) = (@points[@points.size - 2], @points[@points.size - 1])
-  "translate({tip.text()}) rotate({before.degrees_to(tip).to_fixed(0)})"
+  heading = @points[@points.size - 2].degrees_to(@tip())
+  "translate({@tip().text()}) rotate({heading.to_fixed(0)})"
 }
 
 pub fn route_all(plan: FloorPlan, now: Service) -> List<Arrow> {
@@ -98,7 +100,14 @@ fn obstacles(plan: FloorPlan, arrow: Arrow) -> List<Area> {
 fn clutter(plan: FloorPlan, arrow: Arrow, others: [Arrow]) -> F64 {
   areas = obstacles(plan, arrow)
   hidden_points = arrow.points.count(point => areas.any(area => area.is_near(point, 7.0)))
-  close_arrows = others.count(other => other.middle().distance_to(arrow.middle()) < coin_spacing)
+  close_arrows = others.count(other => are_crowded(arrow, other))
   lost_points = arrow.points.count(point => not plan.floor().is_near(point, -8.0))
   F64(25 * hidden_points + 80 * close_arrows + 1000 * lost_points)
+}
+
+// Whether two arrows run side by side, or one's head lies on the other's tail.
+fn are_crowded(a: Arrow, b: Arrow) -> Bool {
+  a.middle().distance_to(b.middle()) < coin_spacing
+    or a.tip().distance_to(b.points[0]) < 30.0
+    or b.tip().distance_to(a.points[0]) < 30.0
 }

@@ -1,5 +1,5 @@
 .help { width: min(38rem, 100vw - 1.5rem); max-width: none }
-h2, h3 { margin: 0; color: var(--gold); font-style: italic; outline: none }
+h2, h3 { margin: 0; color: var(--gold); font-family: var(--font-heading); font-style: italic; outline: none }
 h2 { font-size: 1.6rem }
 h3 { font-size: 1.15rem }
 p, ul { margin: 0.3rem 0 0.9rem }

@@ -19,9 +19,9 @@ pub fn Night.evening(self) -> Evening {
   match self {
     :monday => evening([4, 2, 2, 2, 3, 3], Swap { a: 12, b: 14 }, swaps: 18, seed: 1)
     :tuesday => evening([3, 2, 5, 2], Swap { a: 0, b: 4 }, swaps: 14, seed: 2)
-    :wednesday => evening([3, 2, 3, 3, 3, 2], Swap { a: 5, b: 14 }, swaps: 18, seed: 3)
+    :wednesday => evening([3, 2, 3, 3, 3, 2], Swap { a: 5, b: 14 }, swaps: 18, seed: 13)
     :thursday => evening([2, 2, 5, 2, 5, 4], Swap { a: 1, b: 3 }, swaps: 22, seed: 4)
-    :friday => evening([3, 2, 4, 3, 3, 5], Swap { a: 4, b: 6 }, swaps: 22, seed: 5)
+    :friday => evening([3, 2, 4, 3, 3, 5], Swap { a: 4, b: 6 }, swaps: 22, seed: 25)
     :saturday => evening([3, 2, 4, 4, 4, 3], Swap { a: 4, b: 15 }, swaps: 13, seed: 6)
     :sunday => evening([3, 2, 3, 3, 5, 2], Swap { a: 5, b: 16 }, swaps: 20, seed: 7)
   }
