@@ -64,14 +64,18 @@ pub fn Board.loop_from(self, start: Int) -> List<Int> {
 // Returns the loops of garbled words. Each starts at its lowest word, and they're in that order.
 pub fn Board.loops(self) -> List<List<Int>> {
   claim every words in result { is_loop(self, words) and words.size >= 2 }
+  claim every word in 0..@size() {
+    @is_restored(word) or any words in result { words.has(word) }
+  }
 
   var loops = List<List<Int>>()
-  var is_seen = List.filled(@size(), false)
   for start in 0..@size() {
-    if is_seen[start] or @is_restored(start) { continue }
-    words = @loop_from(start)
-    for word in words { is_seen[word] = true }
-    loops.push(words)
+    invariant every word in 0..start {
+      @is_restored(word) or any words in loops { words.has(word) }
+    }
+
+    if @is_restored(start) or loops.any(words => words.has(start)) { continue }
+    loops.push(@loop_from(start))
   }
 
   loops

@@ -1,6 +1,8 @@
 // A game is all of an evening's moments so far, which lets it be reviewed and taken back.
-import ./board { is_loop }
-import ./service { Service, Swap, Waiter, is_newly_restored, keeps_restored_words }
+import ./service {
+  Service, Swap, Waiter, are_open_loops, is_newly_restored, keeps_restored_words,
+  rewards_the_waiter,
+}
 
 // `moments[n]` is the service after n swaps.
 pub type Game { pub readonly moments: List<Service> }
@@ -10,6 +12,7 @@ pub type Game { pub readonly moments: List<Service> }
   claim @moments.size - 1 <= @moments[0].swaps_left
   claim every n in 0..@moments.size { @moments[n].board.size() == @moments[0].board.size() }
   claim every n in 1..@moments.size { keeps_restored_words(@moments[n - 1], @moments[n]) }
+  claim every n in 1..@moments.size { rewards_the_waiter(@moments[n - 1], @moments[n]) }
 
 pub fn Game.new(start: Service) -> Game { Game { moments: [start] } }
 
@@ -46,9 +49,8 @@ pub spec fn matches_boards(game: Game, turn: Turn) -> Bool {
   (first, last) = (game.moments[turn.start], game.moments[turn.end])
   is_one_waiter = every n in turn.start..turn.end { game.moments[n].turn == first.turn }
   is_whole = last.turn != first.turn or turn.end == game.moments.size - 1
-  has_real_loops = every words in turn.open_loops { is_loop(first.board, words) }
   restored = range_list(0, first.board.size()).count(word => is_newly_restored(first, last, word))
-  is_one_waiter and is_whole and has_real_loops and turn.tips == restored
+  is_one_waiter and is_whole and are_open_loops(first, turn.open_loops) and turn.tips == restored
 }
 
 pub fn Game.turn_from(self, start: Int) -> Turn {

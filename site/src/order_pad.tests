@@ -30,7 +30,7 @@ test "the loops and tips that Spooner quotes are those of the boards that he sho
   win_monday(tab)
   expect tab.texts(css("blockquote")) == [
     "On swap 7 I passed up a tip and left you loops of 2 and 2. "
-      + "You took 4 tips, and then left me a loop of 6. From that I took 6 tips.",
+      + "You took 4 tips, but then you had to open a loop of 6. From that I took 6 tips.",
   ]
 
   tab.click("Show the gift")

@@ -4,7 +4,7 @@ import ./game { Game, Turn, matches_boards }
 import ./wording
 
 // `gift` is your turn straight after the sacrifice, and `prize` is his turn after that.
-pub data Sacrifice { passed_up_tip: Bool, gift: Turn, prize: Turn }
+pub data Sacrifice { passed_up_tip: Bool, forced_your_hand: Bool, gift: Turn, prize: Turn }
 
 // Lists the sacrifices that have played out, oldest first.
 pub fn find_all(game: Game) -> List<Sacrifice> {
@@ -45,7 +45,9 @@ fn find_at(game: Game, moment: Int) -> Sacrifice? {
 
   passed_up_tip = before.has_tip_showing()
   paid_off = prize.tips > gift.tips and longest(prize) > longest(gift)
-  if passed_up_tip or paid_off { Sacrifice { passed_up_tip, gift, prize } } else { none }
+  if not passed_up_tip and not paid_off { return none }
+  forced_your_hand = not game.moments[gift.end - 1].has_tip_showing()
+  Sacrifice { passed_up_tip, forced_your_hand, gift, prize }
 }
 
 fn longest(turn: Turn) -> Int { turn.open_loops.map(words => words.size).max() else 0 }
@@ -60,7 +62,8 @@ fn Sacrifice.offer_sentence(self) -> Text {
 }
 
 fn Sacrifice.reply_sentence(self) -> Text {
-  "You took {wording.tips(@gift.tips)}, and then left me {wording.loops(@prize.open_loops)}."
+  deed = if @forced_your_hand { "but then you had to open" } else { "and then you left me" }
+  "You took {wording.tips(@gift.tips)}, {deed} {wording.loops(@prize.open_loops)}."
 }
 
 fn Sacrifice.payoff_sentence(self) -> Text {

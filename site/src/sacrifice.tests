@@ -1,4 +1,5 @@
 import ./helpers { game_of, quiet_room }
+import ./service { Service }
 
 // Each of these plays out one loop in a room whose tables have 2, 2, 3 and 3 words.
 const open_four: List<(Int, Int)> = [(1, 3)]
@@ -16,7 +17,7 @@ test "handing back two pairs is explained, once the long loop has been collected
   expect explanations(swaps[..each(0..10)]).is_empty()
   expect explanations(swaps) == [
     "On swap 2 I passed up a tip and left you loops of 2 and 2. "
-      + "You took 4 tips, and then left me a loop of 6. From that I took 6 tips.",
+      + "You took 4 tips, but then you had to open a loop of 6. From that I took 6 tips.",
   ]
 }
 
@@ -33,10 +34,61 @@ test "opening the short loop is a sacrifice if it wins the long one" {
   ])
   expect find_all(game).map(sacrifice => sacrifice.explanation()) == [
     "On swap 4 I offered you a loop of 4. "
-      + "You took 4 tips, and then left me a loop of 6. From that I took 6 tips.",
+      + "You took 4 tips, but then you had to open a loop of 6. From that I took 6 tips.",
   ]
 }
 
 test "being made to open the long loop is no sacrifice" {
   expect explanations(open_four + take_four + open_six + take_six).is_empty()
+}
+
+test "he doesn't say that you were forced if you handed his gift back" {
+  // He splits the loop of 6 into 2 and 4, and you split the 4 into two more pairs for him.
+  swaps = open_six + [(4, 8), (5, 7), (4, 9), (5, 8), (6, 7)]
+  expect explanations(swaps, supply: 6) == [
+    "On swap 2 I passed up a tip and left you loops of 2 and 4. "
+      + "You took no tips, and then you left me loops of 2, 2 and 2. From that I took 6 tips.",
+  ]
+}
+
+// This counts the arrows around each loop that leaves its table, without any of Board's help.
+fn open_lengths(now: Service) -> List<Int> {
+  var lengths = List<Int>()
+  for start, first in now.board.sounds {
+    var word = first, length = 1, leaves_table = false
+    while word > start {
+      if now.room.table_of[word] != now.room.table_of[start] { leaves_table = true }
+      word = now.board.sounds[word]
+      length += 1
+    }
+
+    if word == start and leaves_table { lengths.push(length) }
+  }
+
+  lengths
+}
+
+fn numbers_in(speech: Str) -> List<Int> {
+  plain = speech.replace("no tips", "0").replace(".", "").replace(",", "")
+  plain.split(' ').list().filter_map(word => word.to_int())
+}
+
+test "every number that he says is on the board or the scoreboard" (picks: [u8; 24]) {
+  var game = Game(quiet_room(3, [3, 2, 5, 2, 4, 4], 24))
+  for pick in picks {
+    swaps = game.now().legal_swaps()
+    if not swaps.is_empty() { _ = game.play(swaps[Int(pick) % swaps.size]) }
+  }
+
+  for sacrifice in find_all(game) {
+    gift = game.moments[sacrifice.gift.start]
+    (prize, end) = (game.moments[sacrifice.prize.start], game.moments[sacrifice.prize.end])
+    var expected =
+      [24 - gift.swaps_left] + open_lengths(gift) + [prize.tips(:you) - gift.tips(:you)]
+    if not open_lengths(prize).is_empty() {
+      expected += open_lengths(prize) + [end.tips(:rival) - prize.tips(:rival)]
+    }
+
+    expect numbers_in(sacrifice.explanation()) == expected
+  }
 }

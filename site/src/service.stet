@@ -1,5 +1,5 @@
 // The rules of the game. A Service is one moment of an evening, and only a legal swap changes it.
-import ./board { Board }
+import ./board { Board, is_loop }
 import ./room { Room }
 
 pub type Waiter = you | rival
@@ -83,7 +83,23 @@ pub fn Service.has_tip_showing(self) -> Bool {
 pub fn Service.is_open(self, words: [Int]) -> Bool { words.any(word => @offers_tip(word)) }
 
 pub fn Service.open_loops(self) -> List<List<Int>> {
+  claim are_open_loops(self, result)
+
   @board.loops().filter(words => @is_open(words))
+}
+
+// Each of these is an open loop on the board, and no tip is showing anywhere else.
+pub spec fn are_open_loops(now: Service, loops: [List<Int>]) -> Bool {
+  are_real = every words in loops { is_loop(now.board, words) }
+  are_open = every words in loops {
+    any word in words { now.offers_tip(word) }
+  }
+
+  are_all = every word in 0..now.board.size() {
+    not now.offers_tip(word) or any words in loops { words.has(word) }
+  }
+
+  are_real and are_open and are_all
 }
 
 // Says why a swap isn't allowed, or returns none if it is.
@@ -159,7 +175,7 @@ pub spec fn keeps_restored_words(before: Service, after: Service) -> Bool {
 }
 
 // The waiter gets the tip for each word that was restored, and moves again just if there was one.
-spec fn rewards_the_waiter(before: Service, after: Service) -> Bool {
+pub spec fn rewards_the_waiter(before: Service, after: Service) -> Bool {
   gets_each_tip = every word in 0..before.board.size() {
     if is_newly_restored(before, after, word) { after.served_by[word] == before.turn }
   }
