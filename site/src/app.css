@@ -19,7 +19,7 @@ main { display: grid; grid-template-columns: minmax(0, 1fr) 22rem; gap: 1.2rem }
 .floor-side, .desk { display: flex; flex-direction: column; gap: 0.6rem }
 
 .actions { display: flex; gap: 0.5rem }
-.actions button { flex: auto }
+.actions button { flex: auto; padding-inline: 0.4rem }
 
 @media (max-width: 960px) {
   .bistro { grid-template-columns: minmax(0, 1fr); padding: 0.5rem }

@@ -1,5 +1,5 @@
 // Routes an arrow from each misplaced sound to its home, around whatever is in the way.
-import ./floor_plan { FloorPlan }
+import ./floor_plan { FloorPlan, table_radius }
 import ./geometry { Area, Point }
 import ./service { Service, Swap }
 
@@ -102,7 +102,18 @@ fn clutter(plan: FloorPlan, arrow: Arrow, others: [Arrow]) -> F64 {
   hidden_points = arrow.points.count(point => areas.any(area => area.is_near(point, 7.0)))
   close_arrows = others.count(other => are_crowded(arrow, other))
   lost_points = arrow.points.count(point => not plan.floor().is_near(point, -8.0))
-  F64(25 * hidden_points + 80 * close_arrows + 1000 * lost_points)
+  F64(8 * stray_points(plan, arrow) + 25 * hidden_points + 80 * close_arrows + 1000 * lost_points)
+}
+
+// Counts the points that lie on some third table.
+fn stray_points(plan: FloorPlan, arrow: Arrow) -> Int {
+  var count = 0
+  for table, center in plan.tables {
+    if table == plan.plates[arrow.from].table or table == plan.plates[arrow.to].table { continue }
+    count += arrow.points.count(point => point.distance_to(center) < table_radius + 12.0)
+  }
+
+  count
 }
 
 // Whether two arrows run side by side, or one's head lies on the other's tail.

@@ -1,5 +1,6 @@
 .calendar button { gap: 0.2rem; padding-inline: 0.6rem }
 .mark { color: var(--gold) }
+.mark.starred { fill: var(--gold) }
 
 .evening { padding: 0.6rem 0.9rem 0.7rem; border-radius: 14px; background: var(--panel) }
 h2 { margin: 0; font: italic bold 1.1rem var(--font-heading) }

@@ -89,7 +89,7 @@ view WordPlate(now: Service, word: Int, plate: Plate) {
     class.by-rival={@server == :rival}
     transform="translate({plate.area.center.text()})"
     aria-pressed={play.picked == word}
-    aria-label="{plate.word.text()}, {wording.table_name(now.room.table_of[word])}"
+    aria-label="{plate.word.text()}, {wording.table_name(plate.table)}"
   >
     <rect class="reach" x={-@width / 2.0 - 8.0} y="-32" width={@width + 16.0} height="64" rx="32"/>
     <rect

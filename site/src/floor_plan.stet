@@ -7,9 +7,10 @@ import ./service { Service }
 const cell_width = 350.0
 const cell_height = 336.0
 
+pub const table_radius = 144.0
 pub const plate_height = 48.0
 
-pub data Plate { area: Area, word: Word }
+pub data Plate { area: Area, word: Word, table: Int }
 
 pub data FloorPlan { width: F64, height: F64, tables: List<Point>, plates: List<Plate> }
 
@@ -27,7 +28,7 @@ pub fn FloorPlan.new(menu: Menu, now: Service, is_upright: Bool) -> FloorPlan {
 
     words = room.words_at(table)
     for i, place in places(words.size) {
-      plates.push(plate_for(menu.as_served(now.board, words[i]), center.plus(place)))
+      plates.push(plate_for(menu.as_served(now.board, words[i]), table, center.plus(place)))
     }
   }
 
@@ -50,9 +51,9 @@ fn places(count: Int) -> List<Point> {
 
 fn pair(x: F64, y: F64) -> List<Point> { [Point(-x, y), Point(x, y)] }
 
-fn plate_for(word: Word, center: Point) -> Plate {
+fn plate_for(word: Word, table: Int, center: Point) -> Plate {
   width = max(text_width(word.text()) + 34.0, 88.0)
-  Plate { area: Area { center, width, height: plate_height }, word }
+  Plate { area: Area { center, width, height: plate_height }, word, table }
 }
 
 // Returns the point where a plate's sound meets its ending.

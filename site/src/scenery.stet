@@ -1,5 +1,5 @@
 // The parts of the dining room that can't be pressed: the floor, the tables and the dinners.
-import ./floor_plan { FloorPlan }
+import ./floor_plan { FloorPlan, table_radius }
 import ./geometry { Point }
 import ./menu { Dish }
 import ./room { Room }
@@ -42,10 +42,10 @@ pub view Table(center: Point, number: Int, dish: Dish, is_served: Bool) {
   >
     <Diner degrees={if number % 2 == 0 { 45 } else { 135 }} looks={number}/>
     <Diner degrees={if number % 2 == 0 { 225 } else { 315 }} looks={number + 2}/>
-    <circle class="shadow" cy="7" r="146"/>
-    <circle class="cloth" r="144"/>
-    <circle fill="url(#gingham)" r="144"/>
-    <circle class="hem" r="138"/>
+    <circle class="shadow" cy="7" r={table_radius + 2.0}/>
+    <circle class="cloth" r={table_radius}/>
+    <circle fill="url(#gingham)" r={table_radius}/>
+    <circle class="hem" r={table_radius - 6.0}/>
     if is_served {
       <g class="dinner">
         <circle r="36"/>

@@ -10,7 +10,7 @@ pub table Night | title: Str  | lesson: Str {
   thursday      | "Thursday"  | "There are four tips for the taking. Look at the long loops before you touch them."
   friday        | "Friday"    | "It's a full house. Generosity may have to become a habit."
   saturday      | "Saturday"  | "The kitchen closes early, and not everyone will eat. Count the swaps."
-  sunday        | "Sunday"    | "Both waiters have gifts to give, and one of them is going to regret it."
+  sunday        | "Sunday"    | "The margin is thin tonight, so every gift has to be just the right size."
 }
 
 pub Night is Json

@@ -1,0 +1,69 @@
+import test_tabs { BoundingBox, css, open_blank_tab, open_tab, wait }
+import ./page_helpers { plate, restore, score }
+
+with test_tabs
+
+fn grown(box: BoundingBox, by: F64) -> BoundingBox {
+  BoundingBox {
+    x: box.x - by,
+    y: box.y - by,
+    width: box.width + 2.0 * by,
+    height: box.height + 2.0 * by,
+  }
+}
+
+test "each arrow on the screen leads from a sound to the word that's missing it" {
+  tab = open_tab("/")
+  tab.set_reduced_motion(true)
+  restore(tab, "deep")
+  (shafts, heads) = (tab.bounding_boxes(css(".shaft")), tab.bounding_boxes(css(".head")))
+  expect heads.size == 15
+
+  // The first ten arrows belong to the four shut loops.
+  route = ["cied", "cralamari", "snessed", "frow", "drab"]
+  homes = ["cralamari", "drab", "frow", "cied", "snessed"]
+  for i, word in route {
+    expect shafts[10 + i].overlaps(tab.bounding_box(plate(word)))
+    expect grown(heads[10 + i], 4.0).overlaps(tab.bounding_box(plate(homes[i])))
+  }
+}
+
+test "a sound is drawn on the plate that it was carried to" {
+  tab = open_tab("/")
+  tab.set_reduced_motion(true)
+  restore(tab, "deep")
+  expect tab.bounding_box(css(".sound", text: "fr")).overlaps(tab.bounding_box(plate("frow")))
+  expect tab.bounding_box(css(".sound", text: "d")).overlaps(tab.bounding_box(plate("deep")))
+}
+
+test "a coin says what it's worth, and a loop's last pair shares one" {
+  tab = open_tab("/")
+  expect tab.texts(css(".coin")) == ["+1", "+1"]
+  restore(tab, "deep fried crab dressed")
+  expect tab.texts(css(".coin")) == ["+2"]
+}
+
+test "a double click takes one coin" {
+  tab = open_tab("/")
+  tab.double_click("Restore deep")
+  expect score(tab) == "1 tip, 0 tips, 17 swaps left"
+}
+
+test "on a phone the room stands upright, fits, and is played by touch" {
+  tab = open_blank_tab()
+  tab.add_touch_screen()
+  tab.visit("/")
+  tab.resize(each(320, 390), 800)
+  wait(1s)
+  room = tab.bounding_box(css(".dining-room"))
+  expect room.height > room.width and not tab.overflows_horizontally(css("html"))
+  tab.tap(plate("dow"))
+  tab.tap(plate("freep"))
+  expect score(tab) == "1 tip, 0 tips, 17 swaps left"
+}
+
+test "pressing things at random breaks nothing" {
+  set_time_limit(120s)
+  tab = open_tab("/")
+  tab.run_random_steps(80)
+}
