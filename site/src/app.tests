@@ -125,11 +125,20 @@ test "a hint marks two words and counts the tips already earned, and goes after 
   expect tab.count(css(".hinted")) == 0
 }
 
+test "a hint that's overtaken by a swap never shows" {
+  tab = open_tab("/")
+  tab.click("Hint")
+  restore(tab, "crab")
+  wait(1s)
+  expect tab.count(css(".hinted")) == 0
+}
+
 test "a friend makes Red's swaps, and can't swap straight back" {
   tab = open_tab("/")
   choose_option(tab, "Play a friend")
   open_the_pork_chops(tab)
   wait(5s)
+  expect prompt(tab).starts_with("Red's turn.")
   swap(tab, "sork", "chango")
   expect prompt(tab) == "Those two were just swapped, and can't be swapped straight back."
   restore(tab, "chops sorbet")

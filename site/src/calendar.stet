@@ -17,7 +17,10 @@ pub view Calendar() {
       >
         {night.title[..3]}
         if mark is some(earned) {
-          <Icon class="mark {earned.name}" name={if earned == :starred { icons.star } else { icons.check }}/>
+          <Icon
+            class="mark {earned.name}"
+            name={if earned == :starred { icons.star } else { icons.check }}
+          />
         }
       </button>
     }

@@ -30,6 +30,18 @@ test "an unaided win earns a star, and the page reopens at the next night" {
   expect loops(tab) == "5 open, 5 shut, 2 shut" and score(tab) == "0 tips, 0 tips, 14 swaps left"
 }
 
+test "a win after taking back earns no star, unless the night was started over" {
+  set_time_limit(120s)
+  tab = open_tab("/")
+  restore(tab, "crab")
+  tab.click("Take back")
+  win_monday(tab)
+  expect tab.is_visible("Monday, won")
+  tab.click("Start over")
+  win_monday(tab)
+  expect tab.is_visible("Monday, starred")
+}
+
 test "following the hints wins by the margin that they promise, but earns no star" {
   set_time_limit(120s)
   tab = open_tab("/")

@@ -57,7 +57,12 @@ view LookBack(moment: Int, children: view(), ...button) {
 
   <button
     aria-pressed={@is_shown}
-    on.click={play.look_at(if @is_shown { none } else { moment })}
+    on.click={
+      play.look_at(if @is_shown { none } else { moment })
+
+      // On a phone, the room is a long way above this button.
+      Window.scroll_into_view("prompt")
+    }
     ...
   >
     children()

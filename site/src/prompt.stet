@@ -1,12 +1,17 @@
 // The line above the dining room, which says what to do next or what a swap would do.
 import ./narration
-import ./opponent { verdict }
+import ./opponent { verdict, waiter_name }
 import ./play
 
 pub view Prompt() {
   live preview = play.swap_in_mind.map(swap => narration.preview(play.evening.menu, play.now, swap))
 
-  <p class="prompt" role="status" class.complaint={@preview is none and play.complaint is not none}>
+  <p
+    id="prompt"
+    class="prompt"
+    role="status"
+    class.complaint={@preview is none and play.complaint is not none}
+  >
     if play.looking_at is some(moment) {
       "This is the room after swap {moment}. "
       <button class="small primary" on.click={play.look_at(none)}>"Back to the game"</button>
@@ -28,9 +33,14 @@ fn next_step() -> Text {
     return "Swap {narration.quoted(menu, now, word)} with one of the ringed words."
   }
 
+  if play.opponent == :spooner { return instructions() }
+  "{waiter_name(:friend, now.turn)}'s turn. {instructions()}"
+}
+
+fn instructions() -> Text {
   if play.game.swaps_made() == 0 {
     "Each arrow shows where a sound belongs. Press a coin to send one home, or pick two words to swap."
-  } else if now.has_tip_showing() {
+  } else if play.now.has_tip_showing() {
     "Press a coin to send a sound home for a tip, or pick two words to split the loop another way."
   } else {
     "No tip is showing. Pick two words at neighboring tables, and open a loop for the other waiter."
