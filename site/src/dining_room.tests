@@ -36,6 +36,16 @@ test "a sound is drawn on the plate that it was carried to" {
   expect tab.bounding_box(css(".sound", text: "d")).overlaps(tab.bounding_box(plate("deep")))
 }
 
+test "a carpet joins each pair of neighbors, and no other tables" {
+  tab = open_tab("/")
+  cloches = tab.bounding_boxes(css(".cloche"))
+  joined = tab.bounding_boxes(css(".carpet")).map(carpet => {
+    [1, 2, 3, 4, 5, 6].filter(table => grown(carpet, 1.0).overlaps(cloches[table - 1]))
+  })
+
+  expect joined == [[1, 2], [2, 3], [1, 4], [2, 5], [4, 5], [3, 6], [5, 6]]
+}
+
 test "a coin says what it's worth, and a loop's last pair shares one" {
   tab = open_tab("/")
   expect tab.texts(css(".coin")) == ["+1", "+1"]

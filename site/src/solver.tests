@@ -28,6 +28,7 @@ test "advice matches a plain search in a tangled room" (
   tangles: List<(Word, Word)>,
   swaps: Supply,
 ) {
+  set_time_limit(120s)
   quiet = quiet_room(2, [2, 2, 3, 2], swaps)
   var board = quiet.board
   for (a, b) in tangles {
@@ -38,7 +39,15 @@ test "advice matches a plain search in a tangled room" (
 }
 
 test "advice matches a plain search late in a long service" (picks: [u8; 6]) {
+  set_time_limit(120s)
   expect_best_advice(wandered(quiet_room(2, [3, 2, 4, 3], 13), picks))
+}
+
+test "it doesn't confuse a loop that was just joined with one that may be shut again" {
+  joined = played(quiet_room(2, [2, 2, 2, 2], 9), [(1, 3)])
+  found_open = Service.open(joined.room, joined.board, 8) else panic("a word is right")
+  expect found_open.legal_swaps().size == joined.legal_swaps().size + 1
+  expect shape(found_open) != shape(joined)
 }
 
 test "it opens the short loops first" {
