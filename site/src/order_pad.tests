@@ -1,5 +1,7 @@
 import test_tabs { css, open_tab, wait }
-import ./page_helpers { loops, open_the_pork_chops, restore, score, wait_for_spooner, win_monday }
+import ./page_helpers {
+  loops, open_the_pork_chops, restore, score, swap, wait_for_spooner, win_monday,
+}
 
 with test_tabs
 
@@ -41,6 +43,26 @@ test "the loops and tips that Spooner quotes are those of the boards that he sho
   expect score(tab) == "10 tips, 0 tips, 8 swaps left"
   tab.click("Back to the game")
   expect score(tab) == "10 tips, 6 tips, 3 swaps left"
+}
+
+test "Spooner tells you of a shorter loop that you could have opened" {
+  tab = open_tab("/")
+  tab.click("Wednesday")
+  swap(tab, "bromato", "tawberry")
+  swap(tab, "spoth", "brawberry")
+  swap(tab, "tricy", "strifle")
+  swap(tab, "stricy", "spawberry")
+  swap(tab, "boast", "pops")
+  wait_for_spooner(tab)
+  swap(tab, "choast", "rops")
+  swap(tab, "sudge", "smango")
+  wait_for_spooner(tab)
+  expect tab.is_visible("It's a draw, 7 all")
+  expect tab.texts(css("blockquote")) == [
+    "On swap 7 I passed up a tip and left you a loop of 2. "
+      + "You took 2 tips, and then you opened a loop of 6, "
+      + "though you could have opened a loop of 5. From that I took 6 tips.",
+  ]
 }
 
 test "taking back a swap takes back the explanation, even while its board is on show" {

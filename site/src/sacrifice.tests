@@ -1,5 +1,8 @@
 import ./helpers { game_of, quiet_room }
-import ./service { Service }
+import ./opponent { verdict }
+import ./service { Service, Swap }
+import ./solver
+import ./week { Night }
 
 // Each of these plays out one loop in a room whose tables have 2, 2, 3 and 3 words.
 const open_four: List<(Int, Int)> = [(1, 3)]
@@ -7,9 +10,10 @@ const take_four: List<(Int, Int)> = [(1, 2), (0, 3), (1, 3)]
 const open_six: List<(Int, Int)> = [(6, 9)]
 const take_six: List<(Int, Int)> = [(6, 7), (6, 8), (4, 9), (5, 9), (6, 9)]
 
+fn speeches(game: Game) -> List<Text> { find_all(game).map(sacrifice => sacrifice.explanation()) }
+
 fn explanations(swaps: [(Int, Int)], supply: Int = 20) -> List<Text> {
-  game = game_of(quiet_room(2, [2, 2, 3, 3], supply), swaps)
-  find_all(game).map(sacrifice => sacrifice.explanation())
+  speeches(game_of(quiet_room(2, [2, 2, 3, 3], supply), swaps))
 }
 
 test "handing back two pairs is explained, once the long loop has been collected" {
@@ -32,7 +36,7 @@ test "opening the short loop is a sacrifice if it wins the long one" {
     (3, 5), (3, 4), (3, 5), (1, 3), (1, 2), (0, 3), (1, 3),
     (8, 11), (8, 9), (8, 10), (6, 11), (7, 11), (8, 11),
   ])
-  expect find_all(game).map(sacrifice => sacrifice.explanation()) == [
+  expect speeches(game) == [
     "On swap 4 I offered you a loop of 4. "
       + "You took 4 tips, but then you had to open a loop of 6. From that I took 6 tips.",
   ]
@@ -48,6 +52,81 @@ test "he doesn't say that you were forced if you handed his gift back" {
   expect explanations(swaps, supply: 6) == [
     "On swap 2 I passed up a tip and left you loops of 2 and 4. "
       + "You took no tips, and then you left me loops of 2, 2 and 2. From that I took 6 tips.",
+  ]
+}
+
+// Plays a night against Spooner. Each of your swaps is two words, as they read on their plates.
+fn against_spooner(night: Night, swaps: [Str]) -> Game {
+  evening = night.evening()
+  var game = Game(evening.start)
+  for swap in swaps {
+    board = game.now().board
+    plates = List.filled_by(board.size(), word => evening.menu.as_served(board, word).text())
+    words = swap.split(' ').list().map(word => plates.find(word) else panic("no plate has {word}"))
+    expect game.play(Swap { a: words[0], b: words[1] })
+    while game.now().turn == :rival and solver.advise(game.now()) is some(advice) {
+      expect game.play(advice.swap)
+    }
+  }
+
+  game
+}
+
+// After these, you can open a loop of 5 or of 6.
+fn wednesday_ending_with(last: Str) -> Game {
+  against_spooner(:wednesday, [
+    "bromato tawberry", "spoth brawberry", "tricy strifle", "stricy spawberry", "boast pops",
+    "choast rops", last,
+  ])
+}
+
+test "if you could have opened a shorter loop, he says so" {
+  game = wednesday_ending_with("sudge smango")
+  expect verdict(:spooner, game.now()) == "It's a draw, 7 all"
+  expect speeches(game) == [
+    "On swap 7 I passed up a tip and left you a loop of 2. "
+      + "You took 2 tips, and then you opened a loop of 6, "
+      + "though you could have opened a loop of 5. From that I took 6 tips.",
+  ]
+}
+
+test "if you opened the shortest loop, he says that you had to" {
+  game = wednesday_ending_with("bow fot")
+  expect verdict(:spooner, game.now()) == "You win, 7 to 6"
+  expect speeches(game) == [
+    "On swap 7 I passed up a tip and left you a loop of 2. "
+      + "You took 2 tips, but then you had to open a loop of 5. From that I took 5 tips.",
+  ]
+}
+
+test "he names the shorter loop after a gift of two loops too" {
+  game = against_spooner(:monday, [
+    "cralamari drab", "dralamari snessed", "snalamari dow", "pops sango",
+    "sops chorbet", "mork pango", "grobster brarlic",
+  ])
+  expect speeches(game) == [
+    "On swap 5 I passed up a tip and left you loops of 2 and 2. "
+      + "You took 4 tips, and then you opened a loop of 6, "
+      + "though you could have opened a loop of 5. From that I took 6 tips.",
+  ]
+}
+
+test "when loops of 5, 6 and 7 could have been opened, he names the shortest" {
+  game = against_spooner(:saturday, ["chork stelt", "bork pacon", "jispy spoth"])
+  expect speeches(game) == [
+    "On swap 3 I passed up a tip and left you a loop of 2. "
+      + "You took 2 tips, and then you opened a loop of 7, "
+      + "though you could have opened a loop of 5. From that I took 7 tips.",
+  ]
+}
+
+test "two short loops at tables that aren't neighbors couldn't have been opened" {
+  // Tables One and Four are each left with a loop of 2.
+  game =
+    against_spooner(:tuesday, ["cied frops", "peep cops", "cheep pops", "peep cork", "sazed hoked"])
+  expect speeches(game) == [
+    "On swap 3 I offered you a loop of 4. "
+      + "You took 2 tips, but then you had to open a loop of 7. From that I took 7 tips.",
   ]
 }
 
