@@ -1,6 +1,7 @@
 // Finds the rival's sacrifices in a game, and puts them in his words. The figures all come from
 // boards that were really played, and none from what he was hoping for.
 import ./game { Game, Turn, matches_boards }
+import ./service { opens_none_shorter }
 import ./wording
 
 // `gift` is your turn straight after the sacrifice, and `prize` is his turn after that.
@@ -9,6 +10,7 @@ pub data Sacrifice { passed_up_tip: Bool, forced_your_hand: Bool, gift: Turn, pr
 // Lists the sacrifices that have played out, oldest first.
 pub fn find_all(game: Game) -> List<Sacrifice> {
   claim every sacrifice in result { is_truthful(game, sacrifice) }
+  claim every sacrifice in result { is_fair(game, sacrifice) }
 
   var found = List<Sacrifice>()
   for moment in 1..game.moments.size {
@@ -29,11 +31,20 @@ spec fn is_truthful(game: Game, sacrifice: Sacrifice) -> Bool {
     and game.moments[prize.start].turn == :rival
 }
 
+// What he says of your last swap is true of the board that you made it on.
+spec fn is_fair(game: Game, sacrifice: Sacrifice) -> Bool {
+  before = game.moments[sacrifice.gift.end - 1]
+  if not sacrifice.forced_your_hand { return before.has_tip_showing() }
+  not before.has_tip_showing()
+    and (every words in sacrifice.prize.open_loops { opens_none_shorter(before, words.size) })
+}
+
 // Leaving you an open loop is a sacrifice if he passed up a tip to do it, or if it bought him tips
 // from a longer loop.
 fn find_at(game: Game, moment: Int) -> Sacrifice? {
   require 0 < moment < game.moments.size
   claim if result is some(sacrifice) { is_truthful(game, sacrifice) }
+  claim if result is some(sacrifice) { is_fair(game, sacrifice) }
 
   before = game.moments[moment - 1]
   if before.turn != :rival or game.moments[moment].turn != :you { return none }

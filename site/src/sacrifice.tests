@@ -147,27 +147,84 @@ fn open_lengths(now: Service) -> List<Int> {
   lengths
 }
 
+fn length_from(now: Service, start: Int) -> Int {
+  var word = now.board.sounds[start], length = 1
+  while word != start {
+    word = now.board.sounds[word]
+    length += 1
+  }
+
+  length
+}
+
+// With no tip showing, each loop is shut at one table, and a swap joins two of them. So this adds
+// up their lengths, and doesn't make the swaps.
+fn shorter_choice(before: Service, after: Service) -> Int? {
+  if not open_lengths(before).is_empty() { return none }
+  var choices = List<Int>()
+  for a in 0..before.board.size() {
+    for b in 0..before.board.size() {
+      if before.refusal(Swap { a, b }) is none {
+        choices.push(length_from(before, a) + length_from(before, b))
+      }
+    }
+  }
+
+  [opened] = open_lengths(after) else panic("joining two shut loops opens just one")
+  choices.filter(length => length < opened).min()
+}
+
 fn numbers_in(speech: Str) -> List<Int> {
   plain = speech.replace("no tips", "0").replace(".", "").replace(",", "")
   plain.split(' ').list().filter_map(word => word.to_int())
 }
 
-test "every number that he says is on the board or the scoreboard" (picks: [u8; 24]) {
-  var game = Game(quiet_room(3, [3, 2, 5, 2, 4, 4], 24))
-  for pick in picks {
-    swaps = game.now().legal_swaps()
-    if not swaps.is_empty() { _ = game.play(swaps[Int(pick) % swaps.size]) }
+// Makes the swaps that the numbers pick on each night, and in a room whose loops all start shut.
+fn random_games(picks: [u8]) -> List<Game> {
+  var games = Night.all.map(night => Game(night.evening().start))
+  games.push(Game(quiet_room(3, [3, 2, 5, 2, 4, 4], 24)))
+  for edit game in games {
+    for pick in picks {
+      swaps = game.now().legal_swaps()
+      if not swaps.is_empty() { _ = game.play(swaps[Int(pick) % swaps.size]) }
+    }
   }
 
-  for sacrifice in find_all(game) {
-    gift = game.moments[sacrifice.gift.start]
-    (prize, end) = (game.moments[sacrifice.prize.start], game.moments[sacrifice.prize.end])
-    var expected =
-      [24 - gift.swaps_left] + open_lengths(gift) + [prize.tips(:you) - gift.tips(:you)]
-    if not open_lengths(prize).is_empty() {
-      expected += open_lengths(prize) + [end.tips(:rival) - prize.tips(:rival)]
-    }
+  games
+}
 
-    expect numbers_in(sacrifice.explanation()) == expected
+test "every number that he says is on the board or the scoreboard" (picks: [u8; 24]) {
+  for game in random_games(picks) {
+    for sacrifice in find_all(game) {
+      gift = game.moments[sacrifice.gift.start]
+      (prize, end) = (game.moments[sacrifice.prize.start], game.moments[sacrifice.prize.end])
+      swap_number = game.moments[0].swaps_left - gift.swaps_left
+      var expected = [swap_number] + open_lengths(gift) + [prize.tips(:you) - gift.tips(:you)]
+      if not open_lengths(prize).is_empty() {
+        expected += open_lengths(prize)
+        before = game.moments[sacrifice.prize.start - 1]
+        if shorter_choice(before, prize) is some(length) { expected.push(length) }
+        expected.push(end.tips(:rival) - prize.tips(:rival))
+      }
+
+      expect numbers_in(sacrifice.explanation()) == expected
+    }
+  }
+}
+
+test "he says that you had to just when you had no tip and no shorter loop" (picks: [u8; 24]) {
+  for game in random_games(picks) {
+    for sacrifice in find_all(game) {
+      (before, after) = (game.moments[sacrifice.gift.end - 1], game.moments[sacrifice.gift.end])
+      phrases = ["you left me", "you could have opened", "you had to open"]
+      said = phrases.filter(phrase => sacrifice.explanation().contains(phrase))
+      if not open_lengths(before).is_empty() {
+        expect said == ["you left me"]
+      } else if shorter_choice(before, after) is not none {
+        expect said == ["you could have opened"]
+      } else {
+        expect said == ["you had to open"]
+      }
+    }
   }
 }

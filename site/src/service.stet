@@ -154,6 +154,15 @@ pub fn Service.is_over(self) -> Bool {
   @legal_swaps().is_empty()
 }
 
+// No legal swap would leave an open loop that's shorter than this.
+pub spec fn opens_none_shorter(now: Service, length: Int) -> Bool {
+  every swap: Swap {
+    if now.after(swap) is some(next) {
+      every words in next.open_loops() { words.size >= length }
+    }
+  }
+}
+
 // Two words at neighboring tables trade sounds, and no other sound moves.
 spec fn trades_neighbors_sounds(before: Service, swap: Swap, after: Service) -> Bool {
   (was, now) = (before.board.sounds, after.board.sounds)
