@@ -21,7 +21,8 @@ There are seven nights, each of which can be won, and Pot luck makes up more. Hi
 - A swap trades the sounds of two garbled words at neighboring tables. Diagonal tables aren't neighbors, and a table isn't its own.
 - Each restored word earns a tip and stays fixed. After a swap that earns a tip, that waiter has to move again.
 - Each swap uses one from a shared supply. Service ends when they run out or none can be made, and the most tips wins.
-- The loop lengths and tips that Spooner quotes match the board.
+- The loop lengths and tips that Spooner quotes match the board, including a loop that he says you could have opened.
+- Spooner says that you "had to" open a loop only if no tip was showing before your last swap, and no legal swap would have opened a shorter loop. If one would have, he names the shortest that you could have opened, whether or not it would have scored better. If a tip was showing, he just says what you left him.
 
 The brief left these open:
 
@@ -38,7 +39,8 @@ These hold for every board and every swap.
 - A swap that's accepted trades the sounds of two words whose tables the room calls neighbors, and moves no other sound.
 - A restored word stays restored. Each has one tip, which goes to the waiter who restored it and stays there. The same waiter moves again just when a word was restored.
 - A game has no more swaps than its supply.
-- The figures behind an explanation come from two turns in a row, yours and then Spooner's. Each loop is a real, open loop on the board at the start of its turn, no open loop is left out, and the tips are the number of words restored in that turn.
+- An explanation's figures for what was played come from two turns in a row, yours and then Spooner's. Each loop is a real, open loop on the board at the start of its turn, no open loop is left out, and the tips are the number of words restored in that turn.
+- Your last swap is judged to be forced only if no tip was showing, and no swap that the game accepts would have opened a shorter loop. If no tip was showing and it isn't judged forced, the loop that you could have opened is one that such a swap opens. It's shorter than yours, and no swap opens a shorter one.
 
 The proofs don't say that a call ends, or that it doesn't panic.
 
@@ -46,7 +48,7 @@ The proofs don't say that a call ends, or that it doesn't panic.
 
 - Which tables are neighbors, the house rules, that legal swaps are accepted, and that service ends when none is left.
 - That every swap splits one loop or joins two, and that no loop is listed twice.
-- Which moves count as sacrifices, and putting their figures into sentences. On random games, each number in the text is compared with a separate count.
+- Which moves count as sacrifices, and putting their figures and the judgment of your last swap into sentences. On random games, each number in the text, and whether he says "had to," is compared with a separate count.
 - That Spooner and the hints play perfectly. The solver is compared with a plain search when few swaps are left.
 - That each night can be won, by the solver's reckoning. Pot luck asks the solver about each room before it deals it.
 - That openings which are spelled differently also sound different, by a list of allowed spellings.

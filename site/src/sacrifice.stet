@@ -1,11 +1,14 @@
 // Finds the rival's sacrifices in a game, and puts them in his words. The figures all come from
 // boards that were really played, and none from what he was hoping for.
 import ./game { Game, Turn, matches_boards }
-import ./service { opens_none_shorter }
+import ./service { Service, can_open, opens_none_shorter }
 import ./wording
 
 // `gift` is your turn straight after the sacrifice, and `prize` is his turn after that.
-pub data Sacrifice { passed_up_tip: Bool, forced_your_hand: Bool, gift: Turn, prize: Turn }
+pub data Sacrifice { passed_up_tip: Bool, reply: Reply, gift: Turn, prize: Turn }
+
+// What choice you had in the swap that ended your turn.
+pub type Reply = passed_up_tip | forced | could_have_opened(shortest: Int)
 
 // Lists the sacrifices that have played out, oldest first.
 pub fn find_all(game: Game) -> List<Sacrifice> {
@@ -34,9 +37,16 @@ spec fn is_truthful(game: Game, sacrifice: Sacrifice) -> Bool {
 // What he says of your last swap is true of the board that you made it on.
 spec fn is_fair(game: Game, sacrifice: Sacrifice) -> Bool {
   before = game.moments[sacrifice.gift.end - 1]
-  if not sacrifice.forced_your_hand { return before.has_tip_showing() }
-  not before.has_tip_showing()
-    and (every words in sacrifice.prize.open_loops { opens_none_shorter(before, words.size) })
+  opened = sacrifice.prize.open_loops
+  match sacrifice.reply {
+    :passed_up_tip => before.has_tip_showing()
+    :forced => not before.has_tip_showing()
+      and (every words in opened { opens_none_shorter(before, words.size) })
+    :could_have_opened(shortest) => not before.has_tip_showing()
+      and can_open(before, shortest)
+      and opens_none_shorter(before, shortest)
+      and (any words in opened { shortest < words.size })
+  }
 }
 
 // Leaving you an open loop is a sacrifice if he passed up a tip to do it, or if it bought him tips
@@ -57,8 +67,17 @@ fn find_at(game: Game, moment: Int) -> Sacrifice? {
   passed_up_tip = before.has_tip_showing()
   paid_off = prize.tips > gift.tips and longest(prize) > longest(gift)
   if not passed_up_tip and not paid_off { return none }
-  forced_your_hand = not game.moments[gift.end - 1].has_tip_showing()
-  Sacrifice { passed_up_tip, forced_your_hand, gift, prize }
+  reply = judge_reply(game.moments[gift.end - 1], prize)
+  Sacrifice { passed_up_tip, reply, gift, prize }
+}
+
+fn judge_reply(before: Service, prize: Turn) -> Reply {
+  if before.has_tip_showing() { return :passed_up_tip }
+  if before.shortest_opening() is some(shortest) and shortest < longest(prize) {
+    return :could_have_opened(shortest)
+  }
+
+  :forced
 }
 
 fn longest(turn: Turn) -> Int { turn.open_loops.map(words => words.size).max() else 0 }
@@ -73,8 +92,15 @@ fn Sacrifice.offer_sentence(self) -> Text {
 }
 
 fn Sacrifice.reply_sentence(self) -> Text {
-  deed = if @forced_your_hand { "but then you had to open" } else { "and then you left me" }
-  "You took {wording.tips(@gift.tips)}, {deed} {wording.loops(@prize.open_loops)}."
+  opened = wording.loops(@prize.open_loops)
+  deed = match @reply {
+    :passed_up_tip => "and then you left me {opened}"
+    :forced => "but then you had to open {opened}"
+    :could_have_opened(shortest) =>
+      "and then you opened {opened}, though you could have opened a loop of {shortest}"
+  }
+
+  "You took {wording.tips(@gift.tips)}, {deed}."
 }
 
 fn Sacrifice.payoff_sentence(self) -> Text {

@@ -136,10 +136,22 @@ pub fn Service.after(self, swap: Swap) -> Service? {
 // Lists each legal swap once, with its lower word first.
 pub fn Service.legal_swaps(self) -> List<Swap> {
   claim every swap in result { @refusal(swap) is none }
+  claim every swap: Swap {
+    if swap.a < swap.b and @refusal(swap) is none { result.has(swap) }
+  }
 
   var swaps = List<Swap>()
   for a in 0..@board.size() {
+    invariant every swap: Swap {
+      if swap.a < min(a, swap.b) and @refusal(swap) is none { swaps.has(swap) }
+    }
+
     for b in a + 1..@board.size() {
+      invariant every swap: Swap {
+        is_done = swap.a < a or (swap.a == a and swap.b < b)
+        if is_done and swap.a < swap.b and @refusal(swap) is none { swaps.has(swap) }
+      }
+
       if @refusal(Swap { a, b }) is none { swaps.push(Swap { a, b }) }
     }
   }
@@ -152,6 +164,64 @@ pub fn Service.is_over(self) -> Bool {
   claim if @swaps_left == 0 { result }
 
   @legal_swaps().is_empty()
+}
+
+// Returns the length of the shortest loop that a legal swap would open, if any would.
+pub fn Service.shortest_opening(self) -> Int? {
+  require not @has_tip_showing()
+  claim if result is some(shortest) { can_open(self, shortest) }
+  claim every length: Int {
+    if length <= (result else length) { opens_none_shorter(self, length) }
+  }
+
+  var lengths = List<Int>()
+  swaps = @legal_swaps()
+  for at, swap in swaps {
+    invariant every length in lengths { can_open(self, length) }
+    invariant every tried in swaps[..at] {
+      if @after(tried) is some(next) {
+        every words in next.open_loops() { lengths.has(words.size) }
+      }
+    }
+
+    next = @after(swap) else panic("a legal swap was refused")
+    lengths += next.open_loops().map(words => words.size)
+  }
+
+  prove every swap: Swap {
+    if @after(swap) is some(next) {
+      every words in next.open_loops() { lengths.has(words.size) }
+    }
+  } by {
+    either_way_round(self, swap)
+  }
+
+  lengths.min()
+}
+
+// legal_swaps has each swap one way round, and the other way opens the same loops.
+proof fn either_way_round(now: Service, swap: Swap) {
+  require not now.has_tip_showing()
+  claim if now.after(swap) is some(next) {
+    now.after(Swap { a: swap.b, b: swap.a }) is some(mirror)
+      and mirror.open_loops() == next.open_loops()
+  }
+
+  next = now.after(swap) else return
+  prove now.refusal(Swap { a: swap.b, b: swap.a }) is none
+  mirror = now.after(Swap { a: swap.b, b: swap.a }) else return
+  prove mirror.board.sounds == next.board.sounds
+  prove identical(mirror.board, next.board)
+  prove identical(mirror.room, next.room)
+  prove mirror.board.loops() == next.board.loops()
+  prove every words in next.board.loops() { mirror.is_open(words) == next.is_open(words) }
+}
+
+// Some legal swap would leave an open loop of just this length.
+pub spec fn can_open(now: Service, length: Int) -> Bool {
+  any swap: Swap {
+    now.after(swap) is some(next) and any words in next.open_loops() { words.size == length }
+  }
 }
 
 // No legal swap would leave an open loop that's shorter than this.
