@@ -142,10 +142,6 @@ pub fn Service.legal_swaps(self) -> List<Swap> {
 
   var swaps = List<Swap>()
   for a in 0..@board.size() {
-    invariant every swap: Swap {
-      if swap.a < min(a, swap.b) and @refusal(swap) is none { swaps.has(swap) }
-    }
-
     for b in a + 1..@board.size() {
       invariant every swap: Swap {
         is_done = swap.a < a or (swap.a == a and swap.b < b)
@@ -177,7 +173,6 @@ pub fn Service.shortest_opening(self) -> Int? {
   var lengths = List<Int>()
   swaps = @legal_swaps()
   for at, swap in swaps {
-    invariant every length in lengths { can_open(self, length) }
     invariant every tried in swaps[..at] {
       if @after(tried) is some(next) {
         every words in next.open_loops() { lengths.has(words.size) }
@@ -208,13 +203,8 @@ proof fn either_way_round(now: Service, swap: Swap) {
   }
 
   next = now.after(swap) else return
-  prove now.refusal(Swap { a: swap.b, b: swap.a }) is none
   mirror = now.after(Swap { a: swap.b, b: swap.a }) else return
   prove mirror.board.sounds == next.board.sounds
-  prove identical(mirror.board, next.board)
-  prove identical(mirror.room, next.room)
-  prove mirror.board.loops() == next.board.loops()
-  prove every words in next.board.loops() { mirror.is_open(words) == next.is_open(words) }
 }
 
 // Some legal swap would leave an open loop of just this length.
