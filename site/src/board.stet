@@ -2,6 +2,7 @@
 //
 // Words are numbered from 0, and a sound has the number of the word that it belongs to. So
 // `sounds[word]` is both the sound that a word has now, and the word that its arrow points to.
+part proofs/board
 
 pub type Board { pub readonly sounds: List<Int> }
   // Every opening sound appears exactly once: none is made up, none is repeated and none is lost.
@@ -50,31 +51,54 @@ pub spec fn is_loop(board: Board, words: [Int]) -> Bool {
 pub fn Board.loop_from(self, start: Int) -> List<Int> {
   require @has(start)
   claim is_loop(self, result) and result[0] == start
+  claim terminates
+  claim never panics
 
   var words: List<Int> = [start]
   var last = start
   while @sounds[last] != start {
+    decreases @size() - words.size
+
     last = @sounds[last]
+    proof pigeonhole_in_range(words + [last], word => word, 0, @size())
     words.push(last)
   }
 
   words
 }
 
+// No word is in two of these loops, so none of them is listed twice, even from another start.
+pub spec fn are_apart(loops: [List<Int>]) -> Bool {
+  every later in 0..loops.size {
+    every earlier in 0..later {
+      every word in loops[earlier] { not loops[later].has(word) }
+    }
+  }
+}
+
 // Returns the loops of garbled words. Each starts at its lowest word, and they're in that order.
 pub fn Board.loops(self) -> List<List<Int>> {
   claim every words in result { is_loop(self, words) and words.size >= 2 }
+  claim are_apart(result)
   claim every word in 0..@size() {
     @is_restored(word) or any words in result { words.has(word) }
   }
 
   var loops = List<List<Int>>()
   for start in 0..@size() {
+    invariant every words in loops { is_loop(self, words) and words.size >= 2 }
+    invariant are_apart(loops)
     invariant every word in 0..start {
       @is_restored(word) or any words in loops { words.has(word) }
     }
 
     if @is_restored(start) or loops.any(words => words.has(start)) { continue }
+    prove every words in loops {
+      every word in words { not @loop_from(start).has(word) }
+    } by {
+      loops_dont_cross(self, @loop_from(start), words)
+    }
+
     loops.push(@loop_from(start))
   }
 

@@ -1,5 +1,5 @@
 // The rules of the game. A Service is one moment of an evening, and only a legal swap changes it.
-import ./board { Board, is_loop }
+import ./board { Board, are_apart, is_loop }
 import ./room { Room }
 
 pub type Waiter = you | rival
@@ -88,7 +88,8 @@ pub fn Service.open_loops(self) -> List<List<Int>> {
   @board.loops().filter(words => @is_open(words))
 }
 
-// Each of these is an open loop on the board, and no tip is showing anywhere else.
+// Each of these is an open loop on the board, none is there twice, and no tip is showing anywhere
+// else.
 pub spec fn are_open_loops(now: Service, loops: [List<Int>]) -> Bool {
   are_real = every words in loops { is_loop(now.board, words) }
   are_open = every words in loops {
@@ -99,7 +100,7 @@ pub spec fn are_open_loops(now: Service, loops: [List<Int>]) -> Bool {
     not now.offers_tip(word) or any words in loops { words.has(word) }
   }
 
-  are_real and are_open and are_all
+  are_real and are_open and are_all and are_apart(loops)
 }
 
 // Says why a swap isn't allowed, or returns none if it is.
