@@ -35,7 +35,31 @@ pub fn Board.swap(edit self, a: Int, b: Int) {
   claim @sounds[a] == old @sounds[b] and @sounds[b] == old @sounds[a]
   claim every word in 0..@size() { word == a or word == b or @sounds[word] == old @sounds[word] }
 
+  // Every swap splits one loop or joins two.
+  claim if a != b { splits_or_joins(old self, self, a, b) }
+
   @sounds.swap(a, b)
+  proof trading_splits_or_joins(old self, self, a, b)
+}
+
+pub spec fn splits_or_joins(before: Board, after: Board, a: Int, b: Int) -> Bool {
+  is_split(before, after, a, b) or is_split(after, before, a, b)
+}
+
+// On `whole`, a and b are in one loop. On `parts` they're in two, which have just that loop's words
+// between them. Every other loop is the same on both boards.
+pub spec fn is_split(whole: Board, parts: Board, a: Int, b: Int) -> Bool {
+  opaque
+
+  if not whole.has(a) or not whole.has(b) or parts.size() != whole.size() { return false }
+  others_stay = every word in 0..whole.size() {
+    loop_of(whole, a).has(word) or loop_of(parts, word) == loop_of(whole, word)
+  }
+
+  loop_of(whole, a).has(b)
+    and not loop_of(parts, a).has(b)
+    and is_permutation(loop_of(whole, a), loop_of(parts, a) + loop_of(parts, b))
+    and others_stay
 }
 
 // Whether the arrows lead through these words, once each, and then back to the first.
@@ -47,10 +71,21 @@ pub spec fn is_loop(board: Board, words: [Int]) -> Bool {
     and board.sounds[words[words.size - 1]] == words[0]
 }
 
+// The loop that starts at this word. Claims use this, since `loop_from` could run out of memory.
+pub spec fn loop_of(board: Board, start: Int) -> [Int] {
+  opaque
+
+  require board.has(start)
+  claim is_loop(board, result) and result[0] == start
+
+  followed_home(board, [start])
+}
+
 // Follows the arrows from a word until they return to it. A restored word is a loop of one.
 pub fn Board.loop_from(self, start: Int) -> List<Int> {
   require @has(start)
   claim is_loop(self, result) and result[0] == start
+  claim result == loop_of(self, start) by { loop_is_unique(self, result) }
   claim terminates
   claim never panics
 
@@ -105,5 +140,5 @@ pub fn Board.loops(self) -> List<List<Int>> {
   loops
 }
 
-// Swapping two words of one loop splits it. Swapping words of two loops joins them.
+// Whether the arrows lead from one of these words to the other.
 pub fn Board.share_loop(self, a: Int, b: Int) -> Bool { @loop_from(a).has(b) }
