@@ -1,6 +1,8 @@
 // The rules of the game. A Service is one moment of an evening, and only a legal swap changes it.
-import ./board { Board, are_apart, is_loop }
-import ./room { Room }
+import ./board {
+  Board, are_apart, arrows_stay_in_loop, is_loop, loop_of, loops_dont_cross, splits_or_joins,
+}
+import ./room { Room, are_adjacent }
 
 pub type Waiter = you | rival
 
@@ -35,9 +37,24 @@ pub type Service {
   claim every word in 0..@served_by.size {
     (@served_by[word] is not none) == @board.is_restored(word)
   }
+  // Undoing the last swap would earn nothing, so forbidding that never costs anyone a tip.
+  claim if @last_swap is some(last) {
+    @board.has(last.a)
+      and @board.has(last.b)
+      and @board.sounds[last.a] != last.b
+      and @board.sounds[last.b] != last.a
+  }
 
 // Returns none unless the board fits the room and every word on it is garbled.
 pub fn Service.open(room: Room, board: Board, swaps: Size) -> Service? {
+  spec is_all_garbled = every word in 0..board.size() { board.sounds[word] != word }
+  claim (result is not none) == (room.table_of.size == board.size() and is_all_garbled)
+  claim if result is some(opened) {
+    (opened.room, opened.board, opened.swaps_left) == (room, board, swaps)
+      and opened.turn == :you
+      and opened.last_swap is none
+  }
+
   claim if result is some(opened) {
     every word in 0..opened.board.size() { not opened.board.is_restored(word) }
   }
@@ -71,6 +88,7 @@ pub fn Service.offers_tip(self, word: Int) -> Bool { @room.are_in_reach(word, @b
 
 pub fn Service.has_tip_showing(self) -> Bool {
   claim result == any word in 0..@board.size() { @offers_tip(word) }
+  claim result == shows_a_tip(self)
 
   for word in 0..@board.size() {
     if @offers_tip(word) { return true }
@@ -103,8 +121,63 @@ pub spec fn are_open_loops(now: Service, loops: [List<Int>]) -> Bool {
   are_real and are_open and are_all and are_apart(loops)
 }
 
+// The rules, as README.md gives them.
+pub spec fn is_legal(now: Service, swap: Swap) -> Bool {
+  brief_allows(now, swap) and not is_straight_back(now, swap) and not joins_past_a_tip(now, swap)
+}
+
+// While the supply lasts, a swap is between two garbled words at neighboring tables.
+pub spec fn brief_allows(now: Service, swap: Swap) -> Bool {
+  now.swaps_left > 0
+    and is_garbled(now, swap.a)
+    and is_garbled(now, swap.b)
+    and sit_near(now, swap.a, swap.b)
+}
+
+// The first house rule forbids this.
+pub spec fn is_straight_back(now: Service, swap: Swap) -> Bool {
+  now.last_swap == swap or now.last_swap == Swap { a: swap.b, b: swap.a }
+}
+
+// The second house rule forbids this.
+pub spec fn joins_past_a_tip(now: Service, swap: Swap) -> Bool {
+  now.board.has(swap.a) and not loop_of(now.board, swap.a).has(swap.b) and shows_a_tip(now)
+}
+
+// Some sound is at a table that neighbors its own word's.
+pub spec fn shows_a_tip(now: Service) -> Bool {
+  any word in 0..now.board.size() { sit_near(now, word, now.board.sounds[word]) }
+}
+
+pub spec fn is_garbled(now: Service, word: Int) -> Bool {
+  0 <= word < now.board.sounds.size and now.board.sounds[word] != word
+}
+
+pub spec fn sit_near(now: Service, a: Int, b: Int) -> Bool {
+  require now.board.has(a) and now.board.has(b)
+
+  are_adjacent(now.room.columns, now.room.table_of[a], now.room.table_of[b])
+}
+
+// The reason that's given for a refusal is true.
+spec fn is_true_reason(now: Service, swap: Swap, refusal: Refusal) -> Bool {
+  Swap { a, b } = swap
+  are_words = now.board.has(a) and now.board.has(b)
+  match refusal {
+    :no_swaps_left => now.swaps_left == 0
+    :no_such_word => not are_words
+    :restored_word => are_words and not (is_garbled(now, a) and is_garbled(now, b))
+    :not_neighbors => are_words and not sit_near(now, a, b)
+    :straight_back => brief_allows(now, swap) and is_straight_back(now, swap)
+    :join_with_tip_showing => brief_allows(now, swap) and joins_past_a_tip(now, swap)
+  }
+}
+
 // Says why a swap isn't allowed, or returns none if it is.
 pub fn Service.refusal(self, swap: Swap) -> Refusal? {
+  claim (result is none) == is_legal(self, swap)
+  claim if result is some(refusal) { is_true_reason(self, swap, refusal) }
+
   Swap { a, b } = swap
   if @swaps_left == 0 { return :no_swaps_left }
   if not @board.has(a) or not @board.has(b) { return :no_such_word }
@@ -120,10 +193,13 @@ pub fn Service.refusal(self, swap: Swap) -> Refusal? {
 // Returns the service after a swap, or none if the swap isn't allowed.
 pub fn Service.after(self, swap: Swap) -> Service? {
   claim (result is none) == (@refusal(swap) is not none)
+  claim (result is not none) == is_legal(self, swap)
   claim if result is some(next) { trades_neighbors_sounds(self, swap, next) }
   claim if result is some(next) { keeps_restored_words(self, next) }
   claim if result is some(next) { rewards_the_waiter(self, next) }
   claim if result is some(next) { next.swaps_left == @swaps_left - 1 }
+  claim if result is some(next) { next.last_swap == swap }
+  claim if result is some(next) { splits_or_joins(@board, next.board, swap.a, swap.b) }
 
   if @refusal(swap) is not none { return none }
   var board = @board, served_by = @served_by
@@ -141,12 +217,21 @@ pub fn Service.legal_swaps(self) -> List<Swap> {
     if swap.a < swap.b and @refusal(swap) is none { result.has(swap) }
   }
 
+  claim every swap: Swap {
+    result.has(swap) == (swap.a < swap.b and is_legal(self, swap))
+  }
+
   var swaps = List<Swap>()
   for a in 0..@board.size() {
     for b in a + 1..@board.size() {
       invariant every swap: Swap {
         is_done = swap.a < a or (swap.a == a and swap.b < b)
         if is_done and swap.a < swap.b and @refusal(swap) is none { swaps.has(swap) }
+      }
+
+      invariant every swap: Swap {
+        is_done = swap.a < a or (swap.a == a and swap.b < b)
+        swaps.has(swap) == (is_done and swap.a < swap.b and is_legal(self, swap))
       }
 
       if @refusal(Swap { a, b }) is none { swaps.push(Swap { a, b }) }
@@ -159,8 +244,46 @@ pub fn Service.legal_swaps(self) -> List<Swap> {
 // Service ends when the swaps run out, or when no garbled word has a neighbor to swap with.
 pub fn Service.is_over(self) -> Bool {
   claim if @swaps_left == 0 { result }
+  claim result == every swap: Swap { not is_legal(self, swap) }
+
+  // It never ends with a tip showing that there's a swap left to take.
+  claim if @swaps_left > 0 and shows_a_tip(self) { not result }
+
+  prove every swap: Swap {
+    is_legal(self, swap) == is_legal(self, Swap { a: swap.b, b: swap.a })
+  } by {
+    legal_either_way(self, swap)
+  }
+
+  prove every word in 0..@board.size() { can_take_tip_at(self, word) } by {
+    tip_can_be_taken(self, word)
+  }
 
   @legal_swaps().is_empty()
+}
+
+// It doesn't matter which of the two words is picked first.
+pub proof fn legal_either_way(now: Service, swap: Swap) {
+  claim is_legal(now, swap) == is_legal(now, Swap { a: swap.b, b: swap.a })
+
+  if not brief_allows(now, swap) { return }
+  loops_dont_cross(now.board, loop_of(now.board, swap.a), loop_of(now.board, swap.b))
+  loops_dont_cross(now.board, loop_of(now.board, swap.b), loop_of(now.board, swap.a))
+}
+
+spec fn can_take_tip_at(now: Service, word: Int) -> Bool {
+  require now.board.has(word)
+
+  home = now.board.sounds[word]
+  if now.swaps_left > 0 and sit_near(now, word, home) { is_legal(now, Swap { a: word, b: home }) }
+}
+
+// Neither house rule ever keeps a waiter from a tip that's showing.
+pub proof fn tip_can_be_taken(now: Service, word: Int) {
+  require now.board.has(word)
+  claim can_take_tip_at(now, word)
+
+  arrows_stay_in_loop(now.board, loop_of(now.board, word))
 }
 
 // Returns the length of the shortest loop that a legal swap would open, if any would.

@@ -1,4 +1,5 @@
 import ./helpers { played, quiet_room, wandered }
+import ./week { Night }
 
 // The front tables have words 0 1 and 2 3, and those behind them have 4 5 6 and 7 8.
 fn four_tables(swaps: Int = 12) -> Service { quiet_room(2, [2, 2, 3, 2], swaps) }
@@ -68,4 +69,16 @@ test "a tip that's showing can always be taken while swaps last" (picks: List<u8
       expect now.refusal(Swap { a: word, b: now.board.sounds[word] }) is none
     }
   }
+}
+
+// This rests on how the kitchen shuffles: no loop of its making goes beyond two neighbors.
+test "the house rules never end a night while two garbled words are neighbors" (
+  night: Night,
+  picks: [u8; 22],
+) {
+  end = wandered(night.evening().start, picks)
+  expect end.is_over()
+  if end.swaps_left == 0 { return }
+  garbled = end.board.loops().flat_map(words => words)
+  expect not garbled.any(a => garbled.any(b => end.room.are_in_reach(a, b)))
 }

@@ -19,7 +19,7 @@ spec fn followed_home(board: Board, path: [Int]) -> [Int] {
 }
 
 // Two loops that have a word in common have the same words.
-proof fn loops_dont_cross(board: Board, one: [Int], other: [Int]) {
+pub proof fn loops_dont_cross(board: Board, one: [Int], other: [Int]) {
   require is_loop(board, one) and is_loop(board, other)
   claim if any word in one { other.has(word) } {
     every word in one { other.has(word) }
@@ -31,7 +31,7 @@ proof fn loops_dont_cross(board: Board, one: [Int], other: [Int]) {
   stays_in_loop(board, one, other, 0)
 }
 
-proof fn arrows_stay_in_loop(board: Board, words: [Int]) {
+pub proof fn arrows_stay_in_loop(board: Board, words: [Int]) {
   require is_loop(board, words)
   claim every word in words { words.has(board.sounds[word]) }
 
