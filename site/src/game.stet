@@ -1,6 +1,6 @@
 // A game is all of an evening's moments so far, which lets it be reviewed and taken back.
 import ./service {
-  Service, Swap, Waiter, are_open_loops, is_newly_restored, keeps_restored_words,
+  Service, Swap, Waiter, are_open_loops, is_legal, is_newly_restored, keeps_restored_words,
   rewards_the_waiter,
 }
 
@@ -13,8 +13,18 @@ pub type Game { pub readonly moments: List<Service> }
   claim every n in 0..@moments.size { @moments[n].board.size() == @moments[0].board.size() }
   claim every n in 1..@moments.size { keeps_restored_words(@moments[n - 1], @moments[n]) }
   claim every n in 1..@moments.size { rewards_the_waiter(@moments[n - 1], @moments[n]) }
+  claim every n in 1..@moments.size { follows(@moments[n - 1], @moments[n]) }
 
-pub fn Game.new(start: Service) -> Game { Game { moments: [start] } }
+// The later moment records a swap that was legal at the earlier one, and is just what that made.
+pub spec fn follows(earlier: Service, later: Service) -> Bool {
+  later.last_swap is some(swap) and is_legal(earlier, swap) and earlier.after(swap) == later
+}
+
+pub fn Game.new(start: Service) -> Game {
+  claim result.moments == [start]
+
+  Game { moments: [start] }
+}
 
 pub fn Game.swaps_made(self) -> Int { @moments.size - 1 }
 
@@ -22,7 +32,11 @@ pub fn Game.now(self) -> read Service { @moments[@moments.size - 1] }
 
 // Returns false, and changes nothing, if the swap isn't allowed.
 pub fn Game.play(edit self, swap: Swap) -> Bool {
+  claim result == is_legal(old @moments[@moments.size - 1], swap)
   claim result or identical(self, old self)
+  claim if result {
+    @moments == old @moments + [@now()] and @now().last_swap == swap
+  }
 
   next = @now().after(swap) else return false
   @moments.push(next)
@@ -31,11 +45,15 @@ pub fn Game.play(edit self, swap: Swap) -> Bool {
 
 // Returns the latest moment at which one of these waiters made a swap.
 pub fn Game.last_swap_by(self, waiters: [Waiter]) -> Int? {
+  claim if result is some(n) { 0 <= n < @swaps_made() and waiters.has(@moments[n].turn) }
+  claim every n in (result else -1) + 1..@swaps_made() { not waiters.has(@moments[n].turn) }
+
   @moments[..@swaps_made()].find_last_where(moment => waiters.has(moment.turn))
 }
 
 pub fn Game.rewind(edit self, moment: Int) {
   require 0 <= moment <= @swaps_made()
+  claim @moments == (old @moments)[..moment + 1]
 
   @moments.truncate(moment + 1)
 }
