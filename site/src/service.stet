@@ -59,6 +59,8 @@ pub fn Service.open(room: Room, board: Board, swaps: Size) -> Service? {
     every word in 0..opened.board.size() { not opened.board.is_restored(word) }
   }
 
+  claim if result is some(opened) { opened.tips(:you) == 0 and opened.tips(:rival) == 0 }
+
   if room.table_of.size != board.size() { return none }
   for word in 0..board.size() {
     if board.is_restored(word) { return none }
@@ -72,7 +74,12 @@ pub fn Service.tips(self, waiter: Waiter) -> Int { @served_by.count(server => se
 
 pub fn Service.lead(self, waiter: Waiter) -> Int { @tips(waiter) - @tips(waiter.other()) }
 
-pub fn Service.leader(self) -> Waiter? { Waiter.all.first_where(waiter => @lead(waiter) > 0) }
+pub fn Service.leader(self) -> Waiter? {
+  claim (result == :you) == (@tips(:you) > @tips(:rival))
+  claim (result == :rival) == (@tips(:rival) > @tips(:you))
+
+  Waiter.all.first_where(waiter => @lead(waiter) > 0)
+}
 
 pub fn Service.is_served(self, table: Int) -> Bool {
   @room.words_at(table).all(word => @board.is_restored(word))
@@ -197,6 +204,7 @@ pub fn Service.after(self, swap: Swap) -> Service? {
   claim if result is some(next) { trades_neighbors_sounds(self, swap, next) }
   claim if result is some(next) { keeps_restored_words(self, next) }
   claim if result is some(next) { rewards_the_waiter(self, next) }
+  claim if result is some(next) { scores_the_swap(self, swap, next) }
   claim if result is some(next) { next.swaps_left == @swaps_left - 1 }
   claim if result is some(next) { next.last_swap == swap }
   claim if result is some(next) { splits_or_joins(@board, next.board, swap.a, swap.b) }
@@ -375,6 +383,14 @@ pub spec fn rewards_the_waiter(before: Service, after: Service) -> Bool {
 
   restored_any = any word in 0..before.board.size() { is_newly_restored(before, after, word) }
   gets_each_tip and (after.turn == before.turn) == restored_any
+}
+
+// The waiter's score goes up by one for each word that's restored, just as `tips_for` foretold.
+spec fn scores_the_swap(before: Service, swap: Swap, after: Service) -> Bool {
+  restored = Int(after.board.sounds[swap.a] == swap.a) + Int(after.board.sounds[swap.b] == swap.b)
+  before.tips_for(swap) == restored and every waiter: Waiter {
+    after.tips(waiter) == before.tips(waiter) + if waiter == before.turn { restored } else { 0 }
+  }
 }
 
 pub spec fn is_newly_restored(before: Service, after: Service, word: Int) -> Bool {
