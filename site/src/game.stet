@@ -61,19 +61,30 @@ pub fn Game.rewind(edit self, moment: Int) {
 // One waiter's run of swaps, from the moment `start` to the moment `end`.
 pub data Turn { start: Int, end: Int, open_loops: List<List<Int>>, tips: Int }
 
+// One waiter made every swap between these moments, and hasn't gone on from there.
+pub spec fn is_turn(game: Game, start: Int, end: Int) -> Bool {
+  if not 0 <= start <= end < game.moments.size { return false }
+  waiter = game.moments[start].turn
+  is_one_waiter = every n in start..end { game.moments[n].turn == waiter }
+  is_whole = game.moments[end].turn != waiter or end == game.moments.size - 1
+  is_one_waiter and is_whole
+}
+
+pub spec fn restored_between(first: Service, last: Service) -> Int {
+  range_list(0, first.board.size()).count(word => is_newly_restored(first, last, word))
+}
+
 // Whether all that a Turn says can be read off the game's boards.
 pub spec fn matches_boards(game: Game, turn: Turn) -> Bool {
-  if not 0 <= turn.start <= turn.end < game.moments.size { return false }
+  if not is_turn(game, turn.start, turn.end) { return false }
   (first, last) = (game.moments[turn.start], game.moments[turn.end])
-  is_one_waiter = every n in turn.start..turn.end { game.moments[n].turn == first.turn }
-  is_whole = last.turn != first.turn or turn.end == game.moments.size - 1
-  restored = range_list(0, first.board.size()).count(word => is_newly_restored(first, last, word))
-  is_one_waiter and is_whole and are_open_loops(first, turn.open_loops) and turn.tips == restored
+  are_open_loops(first, turn.open_loops) and turn.tips == restored_between(first, last)
 }
 
 pub fn Game.turn_from(self, start: Int) -> Turn {
   require 0 <= start <= @swaps_made()
   claim result.start == start and matches_boards(self, result)
+  claim every end: Int { if is_turn(self, start, end) { end == result.end } }
 
   first = @moments[start]
   var end = start

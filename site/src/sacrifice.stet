@@ -1,8 +1,14 @@
 // Finds the rival's sacrifices in a game, and puts them in his words. The figures all come from
 // boards that were really played, and none from what he was hoping for.
-import ./game { Game, Turn, matches_boards }
-import ./service { Service, can_open, opens_none_shorter }
+import ./board { loop_of, same_length_from_any_word }
+import ./game { Game, Turn, is_turn, matches_boards, restored_between }
+import ./service {
+  Service, Swap, can_open, can_take_tip_at, is_legal, is_newly_restored, opens_none_shorter,
+  shows_a_tip, sit_near, tip_can_be_taken,
+}
 import ./wording
+
+part proofs/sacrifice
 
 // `gift` is your turn straight after the sacrifice, and `prize` is his turn after that.
 pub data Sacrifice { passed_up_tip: Bool, reply: Reply, gift: Turn, prize: Turn }
@@ -14,9 +20,29 @@ pub type Reply = passed_up_tip | forced | could_have_opened(shortest: Int)
 pub fn find_all(game: Game) -> List<Sacrifice> {
   claim every sacrifice in result { is_truthful(game, sacrifice) }
   claim every sacrifice in result { is_fair(game, sacrifice) }
+  claim every sacrifice in result { is_candid(game, sacrifice) }
+
+  // He explains each sacrifice once, and explains nothing else.
+  claim every made in result {
+    is_sacrifice(game, made.gift.start, made.gift.end, made.prize.end)
+  }
+
+  claim every moment: Int {
+    if has_sacrifice_at(game, moment) {
+      any made in result { made.gift.start == moment }
+    }
+  }
+
+  claim every i in 1..result.size { result[i - 1].gift.start < result[i].gift.start }
 
   var found = List<Sacrifice>()
   for moment in 1..game.moments.size {
+    invariant every earlier in 1..moment {
+      if has_sacrifice_at(game, earlier) {
+        any made in found { made.gift.start == earlier }
+      }
+    }
+
     if find_at(game, moment) is some(sacrifice) { found.push(sacrifice) }
   }
 
@@ -49,12 +75,63 @@ spec fn is_fair(game: Game, sacrifice: Sacrifice) -> Bool {
   }
 }
 
-// Leaving you an open loop is a sacrifice if he passed up a tip to do it, or if it bought him tips
-// from a longer loop.
+// He says that he passed up a tip just if a legal swap would have restored a word. His own swap
+// restored none.
+spec fn is_candid(game: Game, sacrifice: Sacrifice) -> Bool {
+  (before, after) = (game.moments[sacrifice.gift.start - 1], game.moments[sacrifice.gift.start])
+  had_a_tip = any swap: Swap {
+    is_legal(before, swap) and before.board.sounds[swap.a] == swap.b
+  }
+
+  took_none = every word in 0..before.board.size() { not is_newly_restored(before, after, word) }
+  took_none and sacrifice.passed_up_tip == had_a_tip
+}
+
+// Leaving you an open loop is a sacrifice if he passed up a tip to do it, or if it bought him more
+// tips from a longer loop. It has played out once your turn and his next have both ended.
+spec fn is_sacrifice(game: Game, gift: Int, prize: Int, end: Int) -> Bool {
+  if gift < 1 or not is_turn(game, gift, prize) or not is_turn(game, prize, end) { return false }
+  (before, yours) = (game.moments[gift - 1], game.moments[gift])
+  (his, last) = (game.moments[prize], game.moments[end])
+  is_offer = before.turn == :rival and yours.turn == :you and shows_a_tip(yours)
+  has_played_out =
+    his.turn == :rival and (last.turn == :you or every swap: Swap { not is_legal(last, swap) })
+  paid_off =
+    restored_between(his, last) > restored_between(yours, his) and has_longer_loop(his, yours)
+  is_offer and has_played_out and (shows_a_tip(before) or paid_off)
+}
+
+spec fn has_sacrifice_at(game: Game, gift: Int) -> Bool {
+  any prize in 0..game.moments.size {
+    any end in 0..game.moments.size { is_sacrifice(game, gift, prize, end) }
+  }
+}
+
+// One of his open loops is longer than all of yours.
+spec fn has_longer_loop(his: Service, yours: Service) -> Bool {
+  any word in 0..his.board.size() {
+    every other in 0..yours.board.size() {
+      length_on_offer(his, word) > length_on_offer(yours, other)
+    }
+  }
+}
+
+spec fn length_on_offer(now: Service, word: Int) -> Int {
+  require now.board.has(word)
+
+  if sit_near(now, word, now.board.sounds[word]) { loop_of(now.board, word).size } else { 0 }
+}
+
 fn find_at(game: Game, moment: Int) -> Sacrifice? {
   require 0 < moment < game.moments.size
   claim if result is some(sacrifice) { is_truthful(game, sacrifice) }
   claim if result is some(sacrifice) { is_fair(game, sacrifice) }
+  claim if result is some(sacrifice) { is_candid(game, sacrifice) }
+  claim if result is some(made) {
+    made.gift.start == moment and is_sacrifice(game, moment, made.gift.end, made.prize.end)
+  }
+
+  claim if result is none { not has_sacrifice_at(game, moment) }
 
   before = game.moments[moment - 1]
   if before.turn != :rival or game.moments[moment].turn != :you { return none }
@@ -64,6 +141,9 @@ fn find_at(game: Game, moment: Int) -> Sacrifice? {
   is_still_collecting = game.moments[prize.end].turn == :rival and not game.now().is_over()
   if is_still_collecting { return none }
 
+  proof tip_showing_is_on_offer(before)
+  proof longest_is_on_board(game, gift)
+  proof longest_is_on_board(game, prize)
   passed_up_tip = before.has_tip_showing()
   paid_off = prize.tips > gift.tips and longest(prize) > longest(gift)
   if not passed_up_tip and not paid_off { return none }

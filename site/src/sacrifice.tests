@@ -55,6 +55,20 @@ test "he doesn't say that you were forced if you handed his gift back" {
   ]
 }
 
+test "if you shut his gift and leave him nothing, he admits it" {
+  // He splits the loop of 6 into 2 and 4. You take the 2, and split the 4 into two shut pairs.
+  expect explanations(open_six + [(4, 8), (4, 9), (6, 8)], supply: 4) == [
+    "On swap 2 I passed up a tip and left you loops of 2 and 4. "
+      + "You took 2 tips, and then you left me no open loop. Touché.",
+  ]
+}
+
+test "a tip that he passes up by shutting its loop gives you nothing, and is no sacrifice" {
+  game = game_of(quiet_room(2, [2, 2, 3, 3], 3), open_six + [(6, 7), (6, 9)])
+  expect game.moments[2].has_tip_showing() and not game.now().has_tip_showing()
+  expect game.now().turn == :you and speeches(game).is_empty()
+}
+
 // Plays a night against Spooner. Each of your swaps is two words, as they read on their plates.
 fn against_spooner(night: Night, swaps: [Str]) -> Game {
   evening = night.evening()
@@ -225,6 +239,19 @@ test "he says that you had to just when you had no tip and no shorter loop" (pic
       } else {
         expect said == ["you had to open"]
       }
+    }
+  }
+}
+
+test "he says that he passed up a tip just when a swap would have earned one" (picks: [u8; 24]) {
+  for game in random_games(picks) {
+    for sacrifice in find_all(game) {
+      before = game.moments[sacrifice.gift.start - 1]
+      outcomes = before.legal_swaps().filter_map(swap => before.after(swap))
+      had_a_tip = outcomes.any(after => after.tips(:rival) > before.tips(:rival))
+      phrases = ["I passed up a tip", "I offered you"]
+      said = phrases.filter(phrase => sacrifice.explanation().contains(phrase))
+      expect said == [if had_a_tip { "I passed up a tip" } else { "I offered you" }]
     }
   }
 }

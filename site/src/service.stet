@@ -279,7 +279,7 @@ pub proof fn legal_either_way(now: Service, swap: Swap) {
   loops_dont_cross(now.board, loop_of(now.board, swap.b), loop_of(now.board, swap.a))
 }
 
-spec fn can_take_tip_at(now: Service, word: Int) -> Bool {
+pub spec fn can_take_tip_at(now: Service, word: Int) -> Bool {
   require now.board.has(word)
 
   home = now.board.sounds[word]

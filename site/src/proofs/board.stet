@@ -48,6 +48,17 @@ proof fn stays_in_loop(board: Board, one: [Int], other: [Int], from: Int) {
   if from + 1 < one.size { stays_in_loop(board, one, other, from + 1) }
 }
 
+pub proof fn same_length_from_any_word(board: Board, words: [Int], start: Int) {
+  require is_loop(board, words) and words.has(start)
+  claim loop_of(board, start).size == words.size
+
+  found = loop_of(board, start)
+  loops_dont_cross(board, words, found)
+  loops_dont_cross(board, found, words)
+  pigeonhole(words, word => word, found)
+  pigeonhole(found, word => word, words)
+}
+
 // The arrows make just one loop from a given word.
 proof fn loop_is_unique(board: Board, words: [Int]) {
   require is_loop(board, words)
