@@ -142,3 +142,10 @@ pub fn Board.loops(self) -> List<List<Int>> {
 
 // Whether the arrows lead from one of these words to the other.
 pub fn Board.share_loop(self, a: Int, b: Int) -> Bool { @loop_from(a).has(b) }
+
+// The board that `swap` would leave.
+pub spec fn swapped(board: Board, a: Int, b: Int) -> Board {
+  require board.has(a) and board.has(b)
+
+  Board { sounds: board.sounds.swapped(a, b) }
+}

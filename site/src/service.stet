@@ -1,6 +1,7 @@
 // The rules of the game. A Service is one moment of an evening, and only a legal swap changes it.
 import ./board {
   Board, are_apart, arrows_stay_in_loop, is_loop, loop_of, loops_dont_cross, splits_or_joins,
+  swapped,
 }
 import ./room { Room, are_adjacent }
 
@@ -197,10 +198,31 @@ pub fn Service.refusal(self, swap: Swap) -> Refusal? {
   none
 }
 
+// What a legal swap leads to. Claims about play that's still to come use this, since `after` could
+// run out of memory.
+pub spec fn outcome(now: Service, swap: Swap) -> Service {
+  opaque
+
+  require is_legal(now, swap)
+  claim trades_neighbors_sounds(now, swap, result)
+  claim result.swaps_left == now.swaps_left - 1 and result.last_swap == swap
+  claim tips_left(result) == tips_left(now) - now.tips_for(swap)
+
+  board = swapped(now.board, swap.a, swap.b)
+  var served_by = now.served_by
+  if board.is_restored(swap.a) { served_by = served_by.with_item_at(swap.a, now.turn) }
+  if board.is_restored(swap.b) { served_by = served_by.with_item_at(swap.b, now.turn) }
+  turn = if now.tips_for(swap) > 0 { now.turn } else { now.turn.other() }
+  Service { ..now, board, swaps_left: now.swaps_left - 1, turn, last_swap: swap, served_by }
+}
+
+pub spec fn tips_left(now: Service) -> Int { now.served_by.count(server => server is none) }
+
 // Returns the service after a swap, or none if the swap isn't allowed.
 pub fn Service.after(self, swap: Swap) -> Service? {
   claim (result is none) == (@refusal(swap) is not none)
   claim (result is not none) == is_legal(self, swap)
+  claim if result is some(next) { next == outcome(self, swap) }
   claim if result is some(next) { trades_neighbors_sounds(self, swap, next) }
   claim if result is some(next) { keeps_restored_words(self, next) }
   claim if result is some(next) { rewards_the_waiter(self, next) }
