@@ -84,7 +84,9 @@ pub spec fn matches_boards(game: Game, turn: Turn) -> Bool {
 pub fn Game.turn_from(self, start: Int) -> Turn {
   require 0 <= start <= @swaps_made()
   claim result.start == start and matches_boards(self, result)
-  claim every end: Int { if is_turn(self, start, end) { end == result.end } }
+  claim every end: Int {
+    if is_turn(self, start, end) { end == result.end }
+  }
 
   first = @moments[start]
   var end = start

@@ -6,7 +6,10 @@ pub type Room { pub readonly columns: Int, pub readonly table_of: List<Int> } wh
 // `sizes` says how many words each table has. The words are numbered table by table.
 pub fn Room.new(columns: Int, sizes: [Int]) -> Room {
   claim result.columns == columns
-  claim every table, size in sizes { result.table_of.count(other => other == table) == max(size, 0) }
+  claim every table, size in sizes {
+    result.table_of.count(other => other == table) == max(size, 0)
+  }
+
   claim every table in result.table_of { table < sizes.size }
   claim every word in 1..result.table_of.size { result.table_of[word - 1] <= result.table_of[word] }
 
@@ -24,6 +27,7 @@ pub fn Room.words_at(self, table: Int) -> List<Int> {
 // Tables are neighbors if they're side by side in a row, or one is straight behind the other.
 pub spec fn are_adjacent(columns: Int, table: Int, other: Int) -> Bool {
   opaque
+
   require columns > 0
 
   (first, second) = (min(table, other), max(table, other))
