@@ -3,6 +3,7 @@
 // A position's value is how many more tips the waiter whose turn it is will earn from here on than
 // the other will, if both play their best.
 import ./service { Service, Swap }
+import ./shapes { shape }
 
 pub data Advice { swap: Swap, value: Int }
 
@@ -78,38 +79,4 @@ fn candidates(now: Service) -> List<Swap> {
   }
 
   now.legal_swaps().sorted_by(swap => (-now.tips_for(swap), loop_size[swap.a] + loop_size[swap.b]))
-}
-
-// Words at one table are interchangeable, so a position is known by the tables that its loops pass
-// through. The two words that were just swapped are capitals, since they can't be swapped back.
-fn shape(now: Service) -> Text {
-  routes = now.board.loops().map(words => least_rotation(route(now, words)))
-  "{now.swaps_left} {routes.sorted().join(" ")}"
-}
-
-fn route(now: Service, words: [Int]) -> Text {
-  var letters = ""
-  for word in words {
-    first: u8 = if was_just_swapped(now, word) { 'A' } else { 'a' }
-    letters.push(first + u8(now.room.table_of[word]))
-  }
-
-  letters
-}
-
-// After a swap that restored a word there's nothing to swap back, so that one doesn't count.
-fn was_just_swapped(now: Service, word: Int) -> Bool {
-  last = now.last_swap else return false
-  last.touches(word) and not now.board.is_restored(last.a) and not now.board.is_restored(last.b)
-}
-
-// A loop has no first word, so this picks the same one wherever its route began.
-fn least_rotation(letters: Str) -> Text {
-  var least: Text = letters
-  for start in 1..letters.size {
-    rotated = letters[start..] + letters[..start]
-    if rotated < least { least = rotated }
-  }
-
-  least
 }

@@ -1,4 +1,5 @@
 import ./helpers { played, quiet_room, wandered }
+import ./shapes { shape }
 
 type Word = Int where 0 <= it < 9
 type Supply = Int where 0 <= it <= 6
