@@ -60,3 +60,7 @@ pub spec fn all_legal(now: Service) -> [Swap] {
 
 // Nobody can gain more than the tips that are left, or more than two a swap.
 pub spec fn most_to_gain(now: Service) -> Int { min(tips_left(now), 2 * now.swaps_left) }
+
+pub spec fn is_best(now: Service, swap: Swap) -> Bool {
+  is_legal(now, swap) and worth_of(now, swap) == worth(now)
+}

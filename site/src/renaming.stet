@@ -1,9 +1,10 @@
 // Words at one table are interchangeable: renaming them doesn't change what a position is worth.
 // That's what lets the solver remember a position by its shape. None of this is ever run.
 import ./board { arrows_stay_in_loop, loop_of }
-import ./perfect_play { all_legal, worth, worth_of }
+import ./perfect_play { all_legal, is_best, worth, worth_of }
 import ./service {
-  Service, Swap, is_garbled, is_legal, is_straight_back, outcome, shows_a_tip, sit_near,
+  Service, Swap, is_garbled, is_legal, is_straight_back, legal_either_way, outcome, shows_a_tip,
+  sit_near,
 }
 
 // `of[word]` is what a word is called in another position.
@@ -54,6 +55,18 @@ pub proof fn alike_are_worth_the_same(one: Service, other: Service, there: Names
 
   best_swap_carries_over(one, other, there, back)
   best_swap_carries_over(other, one, back, there)
+}
+
+// It's enough to try each swap one way round.
+pub proof fn best_either_way(now: Service, swap: Swap) {
+  require is_best(now, swap)
+  claim is_best(now, Swap { a: swap.b, b: swap.a })
+
+  mirror = Swap { a: swap.b, b: swap.a }
+  legal_either_way(now, swap)
+  same = Names { of: range_list(0, now.board.size()) }
+  prove outcome(now, swap).board.sounds == outcome(now, mirror).board.sounds
+  alike_are_worth_the_same(outcome(now, swap), outcome(now, mirror), same, same)
 }
 
 proof fn best_swap_carries_over(one: Service, other: Service, there: Names, back: Names) {
