@@ -1,5 +1,9 @@
+import random
 import ./helpers { played, quiet_room, wandered }
+import ./kitchen
+import ./loop_game { Referee }
 import ./shapes { shape }
+import ./week { Night }
 
 type Word = Int where 0 <= it < 9
 type Supply = Int where 0 <= it <= 6
@@ -42,6 +46,38 @@ test "advice matches a plain search in a tangled room" (
 test "advice matches a plain search late in a long service" (picks: [u8; 6]) {
   set_time_limit(120s)
   expect_best_advice(wandered(quiet_room(2, [3, 2, 4, 3], 13), picks))
+}
+
+// Checks the advice at each swap of a game. With seed 0 it's always followed, and with any other,
+// about half of the swaps are random.
+fn referee_a_game(start: Service, seed: Int) {
+  var now = start, referee = Referee(start.room.columns), rng = random.new(seed)
+  while advise(now) is some(advice) {
+    advised = now.after(advice.swap) else panic("the advice is illegal")
+    earned = advised.tips(now.turn) - now.tips(now.turn)
+    expect referee.confirms(now, advice.value)
+    expect referee.confirms(advised, if earned > 0 { advice.value - earned } else { -advice.value })
+    now = if seed == 0 or rng.below(2) == 0 { advised } else { wandered(now, [u8(rng.below(256))]) }
+  }
+
+  expect now.is_over() and referee.confirms(now, 0)
+}
+
+test "advice matches a second version of the game all through each night" {
+  set_time_limit(120s)
+  referee_a_game(each(Night.all).evening().start, each(0..4))
+}
+
+test "advice matches a second version of the game all through a pot luck" {
+  set_time_limit(120s)
+  seed = each(0..6)
+  referee_a_game(kitchen.pot_luck(seed).start, seed)
+}
+
+test "advice matches a second version of the game in a room of the largest size" {
+  set_time_limit(120s)
+  plan = kitchen.Plan { sizes: [4, 2, 3, 3, 5, 4], slip: Swap { a: 12, b: 17 }, swaps: 23 }
+  referee_a_game(kitchen.cook(plan, 1).start, each(0, 1))
 }
 
 test "it doesn't confuse a loop that was just joined with one that may be shut again" {
