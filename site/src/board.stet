@@ -27,7 +27,12 @@ pub fn Board.size(self) -> Int { @sounds.size }
 
 pub fn Board.has(self, word: Int) -> Bool { 0 <= word < @sounds.size }
 
-pub fn Board.is_restored(self, word: Int) -> Bool { @sounds[word] == word }
+pub fn Board.is_restored(self, word: Int) -> Bool {
+  require @has(word)
+  claim never panics
+
+  @sounds[word] == word
+}
 
 pub fn Board.swap(edit self, a: Int, b: Int) {
   require @has(a) and @has(b)

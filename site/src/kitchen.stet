@@ -2,6 +2,7 @@
 import random { Rng }
 import ./board { Board }
 import ./menu { Menu }
+import ./perfect_play { worth }
 import ./room { Room }
 import ./service { Service, Swap }
 import ./solver
@@ -52,6 +53,8 @@ pub fn cook(plan: Plan, seed: Int) -> Evening {
 
 // Makes up an evening that the first waiter can win, but only narrowly.
 pub fn pot_luck(seed: Int) -> Evening {
+  claim result.start.turn == :you and 1 <= worth(result.start) <= 4
+
   var rng = random.new(seed)
   loop {
     plan = random_plan(edit rng)

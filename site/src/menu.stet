@@ -40,6 +40,20 @@ pub fn Menu.as_served(self, board: Board, word: Int) -> Word {
   Word { sound: @words[board.sounds[word]].sound, ending: @words[word].ending }
 }
 
+// On the plates, each of the menu's sounds is served just once, and a word reads right just if the
+// board has it restored.
+pub proof fn each_sound_is_served_once(menu: Menu, board: Board, word: Int, other: Int) {
+  require menu.words.size == board.size() and board.has(word) and board.has(other)
+
+  spec served = menu.as_served(board, word)
+  claim any plate in 0..board.size() {
+    menu.as_served(board, plate).sound == menu.words[word].sound
+  }
+
+  claim (served.sound == menu.as_served(board, other).sound) == (word == other)
+  claim (served == menu.words[word]) == board.is_restored(word)
+}
+
 // Returns none if the dish would repeat a sound.
 fn Menu.with_dish(self, dish: Dish) -> Menu? {
   var longer = self

@@ -88,11 +88,19 @@ pub fn Service.is_served(self, table: Int) -> Bool {
 
 // Returns how many words this swap would restore.
 pub fn Service.tips_for(self, swap: Swap) -> Int {
+  require @board.has(swap.a) and @board.has(swap.b)
+  claim never panics
+
   Int(@board.sounds[swap.a] == swap.b) + Int(@board.sounds[swap.b] == swap.a)
 }
 
 // Whether the sound that this word has could be carried home in one swap.
-pub fn Service.offers_tip(self, word: Int) -> Bool { @room.are_in_reach(word, @board.sounds[word]) }
+pub fn Service.offers_tip(self, word: Int) -> Bool {
+  require @board.has(word)
+  claim never panics
+
+  @room.are_in_reach(word, @board.sounds[word])
+}
 
 pub fn Service.has_tip_showing(self) -> Bool {
   claim result == any word in 0..@board.size() { @offers_tip(word) }
@@ -119,7 +127,7 @@ pub fn Service.open_loops(self) -> List<List<Int>> {
 pub spec fn are_open_loops(now: Service, loops: [List<Int>]) -> Bool {
   are_real = every words in loops { is_loop(now.board, words) }
   are_open = every words in loops {
-    any word in words { now.offers_tip(word) }
+    any word in words { now.board.has(word) and now.offers_tip(word) }
   }
 
   are_all = every word in 0..now.board.size() {
