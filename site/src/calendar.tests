@@ -50,6 +50,17 @@ test "following the hints wins by the margin that they promise, but earns no sta
   expect tab.is_visible("You win, 12 to 8") and tab.is_visible("Thursday, won")
 }
 
+test "wins in two tabs that are open at once are both kept" {
+  set_time_limit(120s)
+  (first, second) = (open_tab("/"), open_tab("/"))
+  second.click("Tuesday")
+  win_monday(first)
+  follow_the_hints(second)
+  first.reload()
+  expect first.is_visible("Monday, starred") and first.is_visible("Tuesday, won")
+  expect first.is_visible("Wednesday night")
+}
+
 test "Saturday ends when its swaps run out" {
   set_time_limit(120s)
   tab = open_tab("/")
