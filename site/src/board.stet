@@ -97,9 +97,14 @@ pub fn Board.loop_from(self, start: Int) -> List<Int> {
   var words: List<Int> = [start]
   var last = start
   while @sounds[last] != start {
+    // No word comes up twice, so the path can't outgrow the board.
+    invariant has_no_repeats(words) and every word in words { @has(word) }
+    invariant words.size > 0 and words[0] == start and words[words.size - 1] == last
+    invariant every i in 1..words.size { @sounds[words[i - 1]] == words[i] }
     decreases @size() - words.size
 
     last = @sounds[last]
+    prove not words.has(last)
     proof pigeonhole_in_range(words + [last], word => word, 0, @size())
     words.push(last)
   }

@@ -3,8 +3,8 @@
 import ./board { loop_of, same_length_from_any_word }
 import ./game { Game, Turn, is_turn, matches_boards, restored_between }
 import ./service {
-  Service, Swap, can_open, can_take_tip_at, is_legal, is_newly_restored, opens_none_shorter,
-  shows_a_tip, sit_near, tip_can_be_taken,
+  Service, Swap, are_open_loops, can_open, can_take_tip_at, is_legal, is_newly_restored,
+  opens_none_shorter, shows_a_tip, sit_near, tip_can_be_taken,
 }
 import ./wording
 
@@ -109,6 +109,8 @@ spec fn has_sacrifice_at(game: Game, gift: Int) -> Bool {
 
 // One of his open loops is longer than all of yours.
 spec fn has_longer_loop(his: Service, yours: Service) -> Bool {
+  opaque
+
   any word in 0..his.board.size() {
     every other in 0..yours.board.size() {
       length_on_offer(his, word) > length_on_offer(yours, other)
@@ -136,14 +138,14 @@ fn find_at(game: Game, moment: Int) -> Sacrifice? {
   before = game.moments[moment - 1]
   if before.turn != :rival or game.moments[moment].turn != :you { return none }
   gift = game.turn_from(moment)
+  proof open_loop_shows_a_tip(game.moments[moment], gift.open_loops)
   if gift.open_loops.is_empty() or game.moments[gift.end].turn != :rival { return none }
   prize = game.turn_from(gift.end)
   is_still_collecting = game.moments[prize.end].turn == :rival and not game.now().is_over()
   if is_still_collecting { return none }
 
   proof tip_showing_is_on_offer(before)
-  proof longest_is_on_board(game, gift)
-  proof longest_is_on_board(game, prize)
+  proof longer_is_on_board(game, gift, prize)
   passed_up_tip = before.has_tip_showing()
   paid_off = prize.tips > gift.tips and longest(prize) > longest(gift)
   if not passed_up_tip and not paid_off { return none }

@@ -114,7 +114,13 @@ pub fn Service.has_tip_showing(self) -> Bool {
 }
 
 // A loop is open if a tip is showing on it, and shut if it isn't.
-pub fn Service.is_open(self, words: [Int]) -> Bool { words.any(word => @offers_tip(word)) }
+pub fn Service.is_open(self, words: [Int]) -> Bool {
+  require words.all(word => @board.has(word))
+  claim result == any word in words { @offers_tip(word) }
+  claim never panics
+
+  words.any(word => @offers_tip(word))
+}
 
 pub fn Service.open_loops(self) -> List<List<Int>> {
   claim are_open_loops(self, result)
@@ -351,6 +357,11 @@ pub fn Service.shortest_opening(self) -> Int? {
     }
   } by {
     either_way_round(self, swap)
+    legal_either_way(self, swap)
+
+    // This step keeps the search short.
+    prove swaps.has(swap) or swaps.has(Swap { a: swap.b, b: swap.a })
+    cases swap.a < swap.b
   }
 
   lengths.min()

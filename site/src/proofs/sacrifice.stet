@@ -11,6 +11,23 @@ proof fn tip_showing_is_on_offer(now: Service) {
   }
 }
 
+proof fn open_loop_shows_a_tip(now: Service, loops: [List<Int>]) {
+  require are_open_loops(now, loops)
+  claim shows_a_tip(now) == (loops.size > 0)
+
+  words = loops.first() else return
+  prove any word in words { now.board.has(word) and now.offers_tip(word) }
+}
+
+proof fn longer_is_on_board(game: Game, gift: Turn, prize: Turn) {
+  require matches_boards(game, gift) and matches_boards(game, prize)
+  claim (longest(prize) > longest(gift))
+    == has_longer_loop(game.moments[prize.start], game.moments[gift.start])
+
+  longest_is_on_board(game, gift)
+  longest_is_on_board(game, prize)
+}
+
 proof fn longest_is_on_board(game: Game, turn: Turn) {
   require matches_boards(game, turn)
 
