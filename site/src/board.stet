@@ -90,7 +90,7 @@ pub spec fn loop_of(board: Board, start: Int) -> [Int] {
 pub fn Board.loop_from(self, start: Int) -> List<Int> {
   require @has(start)
   claim is_loop(self, result) and result[0] == start
-  claim result == loop_of(self, start) by { loop_is_unique(self, result) }
+  claim result == loop_of(self, start)
   claim terminates
   claim never panics
 
@@ -104,7 +104,6 @@ pub fn Board.loop_from(self, start: Int) -> List<Int> {
     decreases @size() - words.size
 
     last = @sounds[last]
-    prove not words.has(last)
     proof pigeonhole_in_range(words + [last], word => word, 0, @size())
     words.push(last)
   }

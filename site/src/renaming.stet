@@ -1,6 +1,6 @@
 // Words at one table are interchangeable: renaming them doesn't change what a position is worth.
 // That's what lets the solver remember a position by its shape. None of this is ever run.
-import ./board { arrows_stay_in_loop, loop_of }
+import ./board { loop_of }
 import ./perfect_play { all_legal, is_best, worth, worth_of }
 import ./service {
   Service, Swap, is_garbled, is_legal, is_straight_back, legal_either_way, outcome, shows_a_tip,
@@ -53,6 +53,7 @@ pub proof fn alike_are_worth_the_same(one: Service, other: Service, there: Names
   claim worth(one) == worth(other)
   decreases (one.swaps_left, 1)
 
+  // Each is worth at least as much as the other.
   best_swap_carries_over(one, other, there, back)
   best_swap_carries_over(other, one, back, there)
 }
@@ -65,7 +66,6 @@ pub proof fn best_either_way(now: Service, swap: Swap) {
   mirror = Swap { a: swap.b, b: swap.a }
   legal_either_way(now, swap)
   same = Names { of: range_list(0, now.board.size()) }
-  prove outcome(now, swap).board.sounds == outcome(now, mirror).board.sounds
   alike_are_worth_the_same(outcome(now, swap), outcome(now, mirror), same, same)
 }
 
@@ -112,12 +112,6 @@ proof fn twin_is_legal(
 proof fn tip_carries_over(one: Service, other: Service, there: Names, back: Names) {
   require are_alike(one, other, there, back)
   claim if shows_a_tip(one) { shows_a_tip(other) }
-
-  words = range_list(0, one.board.size())
-  word = words.first_where(each => sit_near(one, each, one.board.sounds[each])) else return
-  prove has_twin(one, other, there, back, word)
-  prove has_twin(one, other, there, back, one.board.sounds[word])
-  prove sit_near(other, there.of[word], other.board.sounds[there.of[word]])
 }
 
 // The twins of a loop's words are all in one loop.
@@ -137,7 +131,6 @@ proof fn loop_carries_over(
 
   if at == 0 { return }
   loop_carries_over(one, other, there, back, start, at - 1)
-  arrows_stay_in_loop(other.board, loop_of(other.board, there.of[start]))
 }
 
 proof fn twins_stay_alike(

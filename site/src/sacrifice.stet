@@ -3,8 +3,8 @@
 import ./board { loop_of, same_length_from_any_word }
 import ./game { Game, Turn, is_turn, matches_boards, restored_between }
 import ./service {
-  Service, Swap, are_open_loops, can_open, can_take_tip_at, is_legal, is_newly_restored,
-  opens_none_shorter, shows_a_tip, sit_near, tip_can_be_taken,
+  Service, Swap, are_open_loops, can_open, is_legal, is_newly_restored, opens_none_shorter,
+  shows_a_tip, sit_near,
 }
 import ./wording
 

@@ -1,8 +1,5 @@
 // The rules of the game. A Service is one moment of an evening, and only a legal swap changes it.
-import ./board {
-  Board, are_apart, arrows_stay_in_loop, is_loop, loop_of, loops_dont_cross, splits_or_joins,
-  swapped,
-}
+import ./board { Board, are_apart, is_loop, loop_of, loops_dont_cross, splits_or_joins, swapped }
 import ./room { Room, are_adjacent }
 
 pub type Waiter = you | rival
@@ -270,11 +267,6 @@ pub fn Service.legal_swaps(self) -> List<Swap> {
     for b in a + 1..@board.size() {
       invariant every swap: Swap {
         is_done = swap.a < a or (swap.a == a and swap.b < b)
-        if is_done and swap.a < swap.b and @refusal(swap) is none { swaps.has(swap) }
-      }
-
-      invariant every swap: Swap {
-        is_done = swap.a < a or (swap.a == a and swap.b < b)
         swaps.has(swap) == (is_done and swap.a < swap.b and is_legal(self, swap))
       }
 
@@ -299,10 +291,6 @@ pub fn Service.is_over(self) -> Bool {
     legal_either_way(self, swap)
   }
 
-  prove every word in 0..@board.size() { can_take_tip_at(self, word) } by {
-    tip_can_be_taken(self, word)
-  }
-
   @legal_swaps().is_empty()
 }
 
@@ -315,19 +303,14 @@ pub proof fn legal_either_way(now: Service, swap: Swap) {
   loops_dont_cross(now.board, loop_of(now.board, swap.b), loop_of(now.board, swap.a))
 }
 
-pub spec fn can_take_tip_at(now: Service, word: Int) -> Bool {
-  require now.board.has(word)
-
-  home = now.board.sounds[word]
-  if now.swaps_left > 0 and sit_near(now, word, home) { is_legal(now, Swap { a: word, b: home }) }
-}
-
 // Neither house rule ever keeps a waiter from a tip that's showing.
 pub proof fn tip_can_be_taken(now: Service, word: Int) {
   require now.board.has(word)
-  claim can_take_tip_at(now, word)
 
-  arrows_stay_in_loop(now.board, loop_of(now.board, word))
+  spec home = now.board.sounds[word]
+  claim if now.swaps_left > 0 and sit_near(now, word, home) {
+    is_legal(now, Swap { a: word, b: home })
+  }
 }
 
 // Returns the length of the shortest loop that a legal swap would open, if any would.
@@ -374,10 +357,6 @@ proof fn either_way_round(now: Service, swap: Swap) {
     now.after(Swap { a: swap.b, b: swap.a }) is some(mirror)
       and mirror.open_loops() == next.open_loops()
   }
-
-  next = now.after(swap) else return
-  mirror = now.after(Swap { a: swap.b, b: swap.a }) else return
-  prove mirror.board.sounds == next.board.sounds
 }
 
 // Some legal swap would leave an open loop of just this length.

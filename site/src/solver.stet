@@ -85,7 +85,6 @@ fn Solver.secures(edit self, now: Service, target: Int) -> Bool {
   swaps = candidates(now)
   if swaps.is_empty() { return target <= 0 }
   for at, swap in swaps {
-    invariant @room == old @room
     invariant every tried in swaps[..at] { worth_of(now, tried) < target }
 
     if @swap_secures(now, swap, target) {

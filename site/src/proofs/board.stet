@@ -27,15 +27,9 @@ pub proof fn loops_dont_cross(board: Board, one: [Int], other: [Int]) {
 
   shared = one.find_where(word => other.has(word)) else return
   stays_in_loop(board, one, other, shared)
-  arrows_stay_in_loop(board, other)
+
+  // That leads round to the first word, and so on to the rest.
   stays_in_loop(board, one, other, 0)
-}
-
-pub proof fn arrows_stay_in_loop(board: Board, words: [Int]) {
-  require is_loop(board, words)
-  claim every word in words { words.has(board.sounds[word]) }
-
-  prove every i in 0..words.size - 1 { board.sounds[words[i]] == words[i + 1] }
 }
 
 // Once one loop has met another, it follows it from there on.
@@ -44,7 +38,6 @@ proof fn stays_in_loop(board: Board, one: [Int], other: [Int], from: Int) {
   require 0 <= from < one.size and other.has(one[from])
   claim every i in from..one.size { other.has(one[i]) }
 
-  arrows_stay_in_loop(board, other)
   if from + 1 < one.size { stays_in_loop(board, one, other, from + 1) }
 }
 
@@ -66,8 +59,6 @@ proof fn loop_is_unique(board: Board, words: [Int]) {
 
   found = loop_of(board, words[0])
   walk_in_step(board, words, found, min(words.size, found.size))
-  prove if words.size < found.size { found[words.size] == found[0] }
-  prove if found.size < words.size { words[found.size] == words[0] }
 }
 
 proof fn walk_in_step(board: Board, one: [Int], other: [Int], count: Int) {
@@ -100,6 +91,7 @@ proof fn trading_splits_or_joins(before: Board, after: Board, a: Int, b: Int) {
     trading_separates(before, after, a, b)
     trading_joins(after, before, a, b)
   } else {
+    // The words were in two loops, which are now one.
     trading_joins(before, after, a, b)
   }
 }
@@ -112,7 +104,6 @@ proof fn trading_separates(whole: Board, parts: Board, a: Int, b: Int) {
   words = loop_of(whole, a)
   at = words.find(b) else return
   shortcut = [a] + words[at + 1..]
-  prove is_loop(parts, shortcut)
   loop_is_unique(parts, shortcut)
 }
 

@@ -5,18 +5,11 @@ proof fn tip_showing_is_on_offer(now: Service) {
   require now.swaps_left > 0
   claim shows_a_tip(now)
     == any swap: Swap { is_legal(now, swap) and now.board.sounds[swap.a] == swap.b }
-
-  prove every word in 0..now.board.size() { can_take_tip_at(now, word) } by {
-    tip_can_be_taken(now, word)
-  }
 }
 
 proof fn open_loop_shows_a_tip(now: Service, loops: [List<Int>]) {
   require are_open_loops(now, loops)
   claim shows_a_tip(now) == (loops.size > 0)
-
-  words = loops.first() else return
-  prove any word in words { now.board.has(word) and now.offers_tip(word) }
 }
 
 proof fn longer_is_on_board(game: Game, gift: Turn, prize: Turn) {

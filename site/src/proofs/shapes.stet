@@ -120,13 +120,6 @@ proof fn key_reads_back(swaps: Size, routes: [Text], other_swaps: Size, others: 
   require "{swaps} {routes.join(" ")}" == "{other_swaps} {others.join(" ")}"
   claim swaps == other_swaps and routes == others
 
-  joined_parts_match(
-    signed_decimal(swaps),
-    routes.join(" "),
-    ' ',
-    signed_decimal(other_swaps),
-    others.join(" "),
-  )
   routes_read_back(routes, others)
 }
 
