@@ -21,6 +21,7 @@ There are seven nights, each of which can be won, and Pot luck makes up more. Hi
 - A swap trades the sounds of two garbled words at neighboring tables. Diagonal tables aren't neighbors, and a table isn't its own.
 - Each restored word earns a tip and stays fixed. After a swap that earns a tip, that waiter has to move again.
 - Each swap uses one from a shared supply. Service ends when they run out or none can be made, and the most tips wins.
+- Spooner makes a sacrifice when he leaves you an open loop, and either passed up a tip to do it, or next gets a longer loop and more tips than you did. He explains it once your turn and his next have both ended.
 - The loop lengths and tips that Spooner quotes match the board, including a loop that he says you could have opened.
 - Spooner says that you "had to" open a loop only if no tip was showing before your last swap, and no legal swap would have opened a shorter loop. If one would have, he names the shortest that you could have opened, whether or not it would have scored better. If a tip was showing, he just says what you left him.
 
@@ -34,25 +35,44 @@ The brief left these open:
 
 These hold for every board and every swap.
 
-- No sound is repeated, lost or made up, and no two words on a menu open with the same letters before their first vowel.
-- A service opens with every word garbled.
-- A swap that's accepted trades the sounds of two words whose tables the room calls neighbors, and moves no other sound.
-- A restored word stays restored. Each has one tip, which goes to the waiter who restored it and stays there. The same waiter moves again just when a word was restored.
-- A game has no more swaps than its supply.
-- An explanation's figures for what was played come from two turns in a row, yours and then Spooner's. Each loop is a real, open loop on the board at the start of its turn, no open loop is left out, and the tips are the number of words restored in that turn.
-- Your last swap is judged to be forced only if no tip was showing, and no swap that the game accepts would have opened a shorter loop. If no tip was showing and it isn't judged forced, the loop that you could have opened is one that such a swap opens. It's shorter than yours, and no swap opens a shorter one.
+**The board**
 
-The proofs don't say that a call ends, or that it doesn't panic.
+- No sound is repeated, lost or made up, and no two words on a menu open with the same letters before their first vowel. If the menu has a word for each place, each of its sounds is served once.
+- Every swap splits one loop or joins two. The two parts have just the words of the whole, and no other loop changes.
+- Each garbled word is in just one of the listed loops.
+- Tables are neighbors just when they're side by side in a row, or one is straight behind the other.
+
+**The game**
+
+- A service opens just when its board fits the room and every word is garbled. It opens on your turn, with no tips earned.
+- A swap is accepted just when it's legal: the supply isn't spent, both words are garbled, their tables are neighbors, it isn't the last swap made straight back, and it doesn't join loops while a tip is showing. A refusal picks out a rule that the swap really breaks.
+- A swap trades its two words' sounds, and moves no other.
+- A restored word stays restored. Each has one tip, which goes to the waiter who restored it and stays there. The same waiter moves again just when a word was restored. The leader is whoever has more tips.
+- Service ends just when no swap is legal. While the supply lasts, a tip that's showing can always be taken.
+- Each moment of a game follows from the one before by the legal swap that it records, and a game has no more swaps than its supply. Rewinding keeps the earlier moments as they were.
+
+**Spooner's play**
+
+- The solver, which gives his swaps and the hints, plays perfectly in any room of up to 26 tables, with any supply. Its margin is that of a search of every line, and its swap is legal and gets that margin. It passes up a tip only if taking one would do worse. The proof covers its memory of positions. The 26 tables are checked on every call.
+- Any room that Pot luck deals can be won by the first waiter, by 1 to 4 tips with perfect play.
+
+**His explanations**
+
+- Every sacrifice that has played out is found, once and in order, and nothing else is.
+- An explanation's figures for what was played come from two turns in a row, yours and then Spooner's. Each loop is a real, open loop on the board at the start of its turn, none is listed twice, no open loop is left out, and the tips are the number of words restored in that turn.
+- He's judged to have passed up a tip just when a legal swap would have restored a word. The swap that he made restored none.
+- Your last swap is judged to be forced only if no tip was showing, and no legal swap would have opened a shorter loop. If no tip was showing and it isn't judged forced, the loop that you could have opened is one that a legal swap opens. It's shorter than yours, and no swap opens a shorter one.
+
+The proofs stop at these values, before they're put into words or drawn. Apart from a few small helpers, they don't say that a call ends, or that it doesn't panic. So they don't say how quick the solver is, or that Pot luck ever finds a room.
 
 ## What's only tested
 
-- Which tables are neighbors, the house rules, that legal swaps are accepted, and that service ends when none is left.
-- That every swap splits one loop or joins two, and that no loop is listed twice.
-- Which moves count as sacrifices, and putting their figures and the judgment of your last swap into sentences. On random games, each number in the text, and whether he says "had to," is compared with a separate count.
-- That Spooner and the hints play perfectly. The solver is compared with a plain search when few swaps are left.
-- That each night can be won, by the solver's reckoning. Pot luck asks the solver about each room before it deals it.
+- That each night can be won. A test runs the proved solver on all seven.
+- That the proofs' rules are the ones that were meant. A second version of the game, which shares none of their code, judges the solver's advice at every swap of whole games: on each night, in pot lucks, and in a room of the largest size.
+- How the kitchen shuffles, and that the menu has a word for each place. Two things rest on its shuffle: that the house rules never end a night while two garbled words are neighbors, and the reason that's given when a word can't be picked.
+- Putting figures and judgments into sentences. On random games, each number that Spooner says, and whether he says "had to" or "passed up a tip," is compared with a separate count. Hints, previews and refusals are tested by example.
 - That openings which are spelled differently also sound different, by a list of allowed spellings.
-- All that the page draws and does. Page tests play whole evenings, and read back the scores, loops, arrows, order pad and explanations. No test listens to the chimes.
+- All that the page draws and does, including that Spooner makes the solver's swap, and that wins and stars are saved. Page tests play whole evenings, and read back the scores, loops, arrows, order pad and explanations. No test listens to the chimes.
 
 ## The code
 
@@ -61,7 +81,8 @@ It's all in site/src, with each file's tests and styles beside it.
 | Part | Files |
 |-|-|
 | The rules | board, room, service, game |
-| Spooner | solver, sacrifice |
+| Spooner | solver, shapes, sacrifice |
+| Only for proofs | perfect_play, renaming, and the lemmas in proofs/ |
 | The evenings | menu and dishes.txt, kitchen, week |
 | Words and layout | narration, wording, opponent, geometry, floor_plan, arrows |
 | State | play, progress, chimes |
