@@ -1,4 +1,5 @@
-import ./helpers { wandered }
+import ./helpers { played, wandered }
+import ./kitchen { Plan }
 import ./week { Night }
 
 test "each arrow runs from a garbled word to its sound's home" (
@@ -29,5 +30,22 @@ test "no coin covers a word or another coin" (night: Night, picks: List<u8>, is_
   for i, coin in coins {
     expect not plan.plates.any(plate => plate.area.is_near(coin, 4.0))
     expect coins[..i].all(other => other.distance_to(coin) > 32.0)
+  }
+}
+
+// In each of these pot luck rooms, one arrow has few places for its coin, and another passes by.
+test "a coin leaves room for one on a shorter arrow" {
+  (sizes, slip, seed, swap) = each(
+    ([2, 2, 3, 4, 3, 2], Swap { a: 2, b: 11 }, 56, (3, 12)),
+    ([2, 2, 2, 3, 3, 5], Swap { a: 9, b: 13 }, 6854, (10, 15)),
+  )
+  evening = kitchen.cook(Plan { sizes, slip, swaps: 16 }, seed)
+  now = played(evening.start, [swap])
+  plan = FloorPlan(evening.menu, now, false)
+  coins = place_coins(plan, now, route_all(plan, now)).map(coin => coin.center)
+  expect coins.size == now.legal_swaps().count(legal => now.tips_for(legal) > 0)
+  for i, coin in coins {
+    expect not plan.plates.any(plate => plate.area.is_near(coin, 4.0))
+    expect coins[..i].all(other => other.distance_to(coin) >= 44.0)
   }
 }
