@@ -42,6 +42,11 @@ pub data Coin { from: Int, to: Int, tips: Int, center: Point }
 
 // Puts each coin as near the middle of its arrow as it can be without covering anything.
 pub fn place_coins(plan: FloorPlan, now: Service, routed: [Arrow]) -> List<Coin> {
+  // A press on one coin never takes another.
+  claim every later in 0..result.size {
+    every earlier in 0..later { are_apart(result[earlier].center, result[later].center) }
+  }
+
   var coins = List<Coin>()
   for arrow in routed {
     if now.swaps_left == 0 or not now.offers_tip(arrow.from) { continue }
@@ -61,6 +66,8 @@ pub fn place_coins(plan: FloorPlan, now: Service, routed: [Arrow]) -> List<Coin>
 
   coins
 }
+
+fn are_apart(a: Point, b: Point) -> Bool { a.distance_to(b) >= coin_spacing }
 
 // Nobody could tell which arrow a coin belonged to if it lay here.
 fn is_at_crossing(routed: [Arrow], point: Point) -> Bool {

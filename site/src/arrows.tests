@@ -1,14 +1,13 @@
-import ./helpers { played, wandered }
-import ./kitchen { Plan }
-import ./week { Night }
+import ./helpers { Deal, played, wandered }
+import ./kitchen { Evening, Plan }
 
 test "each arrow runs from a garbled word to its sound's home" (
-  night: Night,
+  deal: Deal,
   picks: List<u8>,
   is_upright: Bool,
 ) {
   set_time_limit(120s)
-  evening = night.evening()
+  evening = deal.evening()
   now = wandered(evening.start, picks)
   plan = FloorPlan(evening.menu, now, is_upright)
   routed = route_all(plan, now)
@@ -21,16 +20,26 @@ test "each arrow runs from a garbled word to its sound's home" (
   }
 }
 
-test "no coin covers a word or another coin" (night: Night, picks: List<u8>, is_upright: Bool) {
-  set_time_limit(120s)
-  evening = night.evening()
-  now = wandered(evening.start, picks)
+fn expect_a_clear_coin_for_each_tip(evening: Evening, now: Service, is_upright: Bool) {
   plan = FloorPlan(evening.menu, now, is_upright)
-  coins = place_coins(plan, now, route_all(plan, now)).map(coin => coin.center)
+  coins = place_coins(plan, now, route_all(plan, now))
+  swaps = coins.map(coin => Swap { a: min(coin.from, coin.to), b: max(coin.from, coin.to) })
+  expect swaps.sorted_by(swap => (swap.a, swap.b))
+    == now.legal_swaps().filter(swap => now.tips_for(swap) > 0)
   for i, coin in coins {
-    expect not plan.plates.any(plate => plate.area.is_near(coin, 4.0))
-    expect coins[..i].all(other => other.distance_to(coin) > 32.0)
+    expect not plan.plates.any(plate => plate.area.is_near(coin.center, 4.0))
+    expect coins[..i].all(other => other.center.distance_to(coin.center) >= 44.0)
   }
+}
+
+test "each tip has a coin, which covers no word and no other coin" (
+  deal: Deal,
+  picks: List<u8>,
+  is_upright: Bool,
+) {
+  set_time_limit(120s)
+  evening = deal.evening()
+  expect_a_clear_coin_for_each_tip(evening, wandered(evening.start, picks), is_upright)
 }
 
 // In each of these pot luck rooms, one arrow has few places for its coin, and another passes by.
@@ -40,12 +49,5 @@ test "a coin leaves room for one on a shorter arrow" {
     ([2, 2, 2, 3, 3, 5], Swap { a: 9, b: 13 }, 6854, (10, 15)),
   )
   evening = kitchen.cook(Plan { sizes, slip, swaps: 16 }, seed)
-  now = played(evening.start, [swap])
-  plan = FloorPlan(evening.menu, now, false)
-  coins = place_coins(plan, now, route_all(plan, now)).map(coin => coin.center)
-  expect coins.size == now.legal_swaps().count(legal => now.tips_for(legal) > 0)
-  for i, coin in coins {
-    expect not plan.plates.any(plate => plate.area.is_near(coin, 4.0))
-    expect coins[..i].all(other => other.distance_to(coin) >= 44.0)
-  }
+  expect_a_clear_coin_for_each_tip(evening, played(evening.start, [swap]), false)
 }

@@ -1,12 +1,27 @@
+import random
 import ./game { Game }
-import ./kitchen
+import ./kitchen { Evening }
 import ./room { Room }
 import ./service { Service, Swap }
+import ./week { Night }
 
 // Opens a service in which each table's words make one loop: 0 → 1 → 2 → 0, and so on.
 pub fn quiet_room(columns: Int, sizes: [Int], swaps: Int) -> Service {
   room = Room(columns, sizes)
   Service.open(room, kitchen.garble(room), swaps) else panic("each table needs two words")
+}
+
+// Any evening that the page could deal. The pot lucks include those that would be thrown back.
+pub type Deal = night(Night) | pot_luck(seed: u32)
+
+pub fn Deal.evening(self) -> Evening {
+  match self {
+    :night(night) => night.evening()
+    :pot_luck(seed) => {
+      var rng = random.new(seed)
+      kitchen.cook(kitchen.random_plan(edit rng), seed)
+    }
+  }
 }
 
 // Makes the legal swap that each number picks, until the numbers or the service end.

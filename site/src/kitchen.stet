@@ -64,7 +64,7 @@ pub fn pot_luck(seed: Int) -> Evening {
   }
 }
 
-fn random_plan(edit rng: Rng) -> Plan {
+pub fn random_plan(edit rng: Rng) -> Plan {
   var sizes = rng.sample([2, 2, 2, 3, 3, 3, 4, 4, 5], 5)
   sizes.insert(1, 2)  // These are Table Two's pork chops.
   room = Room(3, sizes)
