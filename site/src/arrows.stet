@@ -47,21 +47,28 @@ pub fn place_coins(plan: FloorPlan, now: Service, routed: [Arrow]) -> List<Coin>
     every earlier in 0..later { are_apart(result[earlier].center, result[later].center) }
   }
 
+  // The arrows with the least room choose first.
+  queue = routed.sorted_by(arrow => arrow.points.count(point => overlap(plan, point) == 0.0))
   var coins = List<Coin>()
-  for arrow in routed {
+  for arrow in queue {
     if now.swaps_left == 0 or not now.offers_tip(arrow.from) { continue }
 
     // The two arrows of a pair stand for the same swap, so they share a coin.
     tips = now.tips_for(Swap { a: arrow.from, b: arrow.to })
     if tips == 2 and arrow.from < arrow.to { continue }
-    best = arrow.points.min_by(
+    free = arrow.points.filter(point => coins.all(coin => are_apart(coin.center, point)))
+    best = free.min_by(
       point => (
-        covered(plan, coins, point),
+        overlap(plan, point),
         is_at_crossing(routed, point),
         point.distance_to(arrow.middle()),
       )
     )
-    coins.push(Coin { from: arrow.from, to: arrow.to, tips, center: best else arrow.middle() })
+
+    // If other coins fill the whole arrow, its tip can still be taken by pressing its two words.
+    if best is some(center) {
+      coins.push(Coin { from: arrow.from, to: arrow.to, tips, center })
+    }
   }
 
   coins
@@ -75,9 +82,9 @@ fn is_at_crossing(routed: [Arrow], point: Point) -> Bool {
     > 1
 }
 
-fn covered(plan: FloorPlan, coins: [Coin], point: Point) -> Int {
-  plan.plates.count(plate => plate.area.is_near(point, coin_spacing / 2.0))
-    + coins.count(coin => coin.center.distance_to(point) < coin_spacing)
+// Gives how far a coin at this point would reach over the plates.
+fn overlap(plan: FloorPlan, point: Point) -> F64 {
+  plan.plates.sum(plate => max(coin_spacing / 2.0 - plate.area.gap_to(point), 0.0))
 }
 
 // An arrow that stays at one table follows its edge, and one that leaves goes nearly straight.

@@ -12,6 +12,9 @@ pub view DiningRoom(menu: Menu, now: Service) {
   live plan = FloorPlan(menu, now, @is_upright)
   live routed = arrows.route_all(@plan, now)
 
+  // Tab goes through the coins in the order of their words.
+  live coins = arrows.place_coins(@plan, now, @routed).sorted_by(coin => coin.from)
+
   task follow_window {
     loop {
       await Window.wait_for(["resize"])
@@ -53,7 +56,7 @@ pub view DiningRoom(menu: Menu, now: Service) {
       word = now.board.sounds.find(sound) else continue
       <Sound now={now} word={word} plate={@plan.plates[word]}/>
     }
-    for coin in arrows.place_coins(@plan, now, @routed) key (coin.from, coin.to) {
+    for coin in @coins key (coin.from, coin.to) {
       <Coin menu={menu} coin={coin}/>
     }
   </svg>

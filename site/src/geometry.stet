@@ -17,10 +17,12 @@ pub fn Point.text(self) -> Text { "{@x.to_fixed(1)} {@y.to_fixed(1)}" }
 
 pub data Area { center: Point, width: F64, height: F64 }
 
-pub fn Area.is_near(self, point: Point, margin: F64) -> Bool {
-  (point.x - @center.x).abs() < @width / 2.0 + margin
-    and (point.y - @center.y).abs() < @height / 2.0 + margin
+// Gives how far the area would have to grow on each side to reach a point. It's negative inside.
+pub fn Area.gap_to(self, point: Point) -> F64 {
+  max((point.x - @center.x).abs() - @width / 2.0, (point.y - @center.y).abs() - @height / 2.0)
 }
+
+pub fn Area.is_near(self, point: Point, margin: F64) -> Bool { @gap_to(point) < margin }
 
 // Returns evenly spaced points along part of a circle. It sets off `degrees` to the right of the
 // straight line, or to the left if that's negative.
