@@ -120,3 +120,13 @@ test "pressing the night or the opponent that's already chosen keeps the game" {
   choose_option(tab, "Play Spooner")
   expect score(tab) == "1 tip, 0 tips, 17 swaps left"
 }
+
+test "going back to the night that's on show while pot luck is cooking keeps the game" {
+  tab = open_tab("/")
+  restore(tab, "deep")
+  tab.click(css("button", text: "Pot luck"))
+  expect tab.is_visible("Monday night")
+  tab.click("Monday")
+  wait(5s)
+  expect tab.is_visible("Monday night") and score(tab) == "1 tip, 0 tips, 17 swaps left"
+}
