@@ -130,3 +130,26 @@ test "going back to the night that's on show while pot luck is cooking keeps the
   wait(5s)
   expect tab.is_visible("Monday night") and score(tab) == "1 tip, 0 tips, 17 swaps left"
 }
+
+test "whatever was pressed before, a game is lost only when another night opens" {
+  set_time_limit(120s)
+  tab = open_tab("/")
+  buttons = ["Monday", "Tuesday", "Pot luck"]
+  var night = "Monday", is_fresh = true
+
+  // This goes from each button to each button, and back again.
+  for button in buttons.flat_map(from => buttons.flat_map(to => [from, to, from])) {
+    if is_fresh {
+      restore(tab, if night == "Monday" { "deep" } else { "fried" })
+    }
+
+    before = score(tab)
+    if button == "Pot luck" { tab.click(css("button", text: button)) } else { tab.click(button) }
+
+    // No time passes, so pot luck is never ready.
+    is_fresh = button != "Pot luck" and button != night
+    if is_fresh { night = button }
+    expect tab.is_visible("{night} night")
+    expect if is_fresh { tab.count(css(".line")) == 0 } else { score(tab) == before }
+  }
+}
