@@ -13,7 +13,7 @@ pub view Calendar() {
       <button
         aria-label={if mark is some(earned) { "{night.title}, {earned.name}" } else { night.title }}
         aria-pressed={play.night == night}
-        on.click={if play.night != night or play.open_evening.running { play.open_evening(night) }}
+        on.click={play.open_evening(night)}
       >
         {night.title[..3]}
         if mark is some(earned) {

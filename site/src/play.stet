@@ -121,9 +121,11 @@ pub fn start_over() {
   forget_position()
 }
 
+// Choosing the night that's on show keeps its game, and calls off any pot luck that's cooking.
 pub action open_evening(chosen: Night?) {
   restart if running
 
+  if chosen is not none and chosen == @night { return }
   @evening = if chosen is some(night) { night.evening() } else { await cook_pot_luck() }
   @night = chosen
   start_over()
