@@ -7,6 +7,15 @@ pub data Word { sound: Text, ending: Text }
 
 pub fn Word.text(self) -> Text { @sound + @ending }
 
+// The sound is all of the letters before the word's first vowel.
+spec fn is_cut_at_first_vowel(word: Word) -> Bool {
+  (every letter in word.sound.bytes { not is_vowel(letter) })
+    and word.ending.size > 0
+    and is_vowel(word.ending[0])
+}
+
+spec fn is_vowel(letter: u8) -> Bool { letter is 'a' | 'e' | 'i' | 'o' | 'u' }
+
 pub data Dish { name: Text, picture: Text }
 
 // Table Two is a regular, and always has this.
@@ -24,12 +33,15 @@ fn read_dish(line: Str) -> Dish {
 pub fn Dish.words(self) -> List<Word> { @name.split(' ').list().map(split_word) }
 
 fn split_word(word: Str) -> Word {
+  claim result.text() == word and is_cut_at_first_vowel(result)
+
   vowel = word.bytes.find_where(letter => "aeiou".has(letter)) else panic("a word has no vowel")
   Word { sound: word[..vowel], ending: word[vowel..] }
 }
 
 // The dishes go table by table, and so do their words.
 pub type Menu { pub readonly dishes: List<Dish> = [], pub readonly words: List<Word> = [] }
+  claim every word in @words { is_cut_at_first_vowel(word) }
   // No two words open with the same sound, so each sound has just one home.
   claim every later in 0..@words.size {
     every earlier in 0..later { @words[earlier].sound != @words[later].sound }
