@@ -1,4 +1,4 @@
-import ./helpers { played, quiet_room, wandered }
+import ./helpers { Deal, played, quiet_room, wandered }
 import ./week { Night }
 
 // The tables have words 0 1, then 2 3 4, and then 5 6.
@@ -29,8 +29,8 @@ test "a hint's outlook is that of the waiter whose turn it is, with the tips so 
 }
 
 // This rests on how the kitchen shuffles: no loop of its making goes beyond two neighbors.
-test "the reason that a word can't be picked is true" (night: Night, picks: List<u8>) {
-  now = wandered(night.evening().start, picks)
+test "the reason that a word can't be picked is true" (deal: Deal, picks: List<u8>) {
+  now = wandered(deal.evening().start, picks)
   if now.is_over() { return }
   garbled = now.board.loops().flat_map(words => words)
   for word in garbled {

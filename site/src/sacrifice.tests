@@ -1,4 +1,5 @@
-import ./helpers { game_of, quiet_room }
+import random { Rng }
+import ./helpers { Deal, game_of, quiet_room, wandered }
 import ./opponent { verdict }
 import ./service { Service, Swap }
 import ./solver
@@ -254,4 +255,61 @@ test "he says that he passed up a tip just when a swap would have earned one" (p
       expect said == [if had_a_tip { "I passed up a tip" } else { "I offered you" }]
     }
   }
+}
+
+// The claims would allow "you had to open" when some swap opens nothing at all. What rules that out
+// is how the kitchen shuffles: no loop of its making goes beyond two neighbors.
+test "with no tip showing, every swap opens a loop" (deal: Deal, picks: [u8; 23]) {
+  var now = deal.evening().start
+  for pick in picks {
+    if not now.has_tip_showing() {
+      outcomes = now.legal_swaps().filter_map(swap => now.after(swap))
+      expect outcomes.all(after => open_lengths(after).size == 1)
+    }
+
+    now = wandered(now, [pick])
+  }
+}
+
+// The claims would allow silence if service ended during your turn. What rules that out is his
+// play.
+test "each gift that Spooner passes up a tip for is explained by the end" {
+  set_time_limit(120s)
+  var rng = random.new(1), gifts = 0
+  for night in Night.all {
+    for _ in 0..6 {
+      game = mostly_greedy_game(night, edit rng)
+      explained = find_all(game).map(sacrifice => sacrifice.gift.start)
+      for n in 1..game.moments.size {
+        (before, after) = (game.moments[n - 1], game.moments[n])
+        is_handover = before.turn == :rival and after.turn == :you
+        if is_handover and before.has_tip_showing() and after.has_tip_showing() {
+          expect explained.has(n)
+          gifts += 1
+        }
+      }
+    }
+  }
+
+  expect gifts >= 20
+}
+
+// Plays a night against Spooner, in which you take most of the tips that you see.
+fn mostly_greedy_game(night: Night, edit rng: Rng) -> Game {
+  var game = Game(night.evening().start)
+  while not game.now().is_over() {
+    now = game.now()
+    tips = now.legal_swaps().filter(swap => now.tips_for(swap) > 0)
+    choices = if now.turn == :rival {
+      [solver.advise(now)?.swap else panic("service isn't over")]
+    } else if not tips.is_empty() and rng.below(5) > 0 {
+      tips
+    } else {
+      now.legal_swaps()
+    }
+
+    expect game.play(choices[rng.below(choices.size)])
+  }
+
+  game
 }

@@ -1,5 +1,4 @@
-import ./helpers { played, quiet_room, wandered }
-import ./week { Night }
+import ./helpers { Deal, played, quiet_room, wandered }
 
 // The front tables have words 0 1 and 2 3, and those behind them have 4 5 6 and 7 8.
 fn four_tables(swaps: Int = 12) -> Service { quiet_room(2, [2, 2, 3, 2], swaps) }
@@ -72,11 +71,11 @@ test "a tip that's showing can always be taken while swaps last" (picks: List<u8
 }
 
 // This rests on how the kitchen shuffles: no loop of its making goes beyond two neighbors.
-test "the house rules never end a night while two garbled words are neighbors" (
-  night: Night,
-  picks: [u8; 22],
+test "the house rules never end an evening while two garbled words are neighbors" (
+  deal: Deal,
+  picks: [u8; 23],
 ) {
-  end = wandered(night.evening().start, picks)
+  end = wandered(deal.evening().start, picks)
   expect end.is_over()
   if end.swaps_left == 0 { return }
   garbled = end.board.loops().flat_map(words => words)
