@@ -31,7 +31,7 @@ pub fn route_all(plan: FloorPlan, now: Service) -> List<Arrow> {
     liked = liked_bend(now, from)
     best =
       bends.min_by(bend => clutter(plan, bent(plan, from, to, bend), routed) + (bend - liked).abs())
-    routed.push(bent(plan, from, to, best else liked))
+    routed.push(bent(plan, from, to, best else panic("there are no bends")))
   }
 
   routed

@@ -53,7 +53,7 @@ pub view DiningRoom(menu: Menu, now: Service) {
 
     // Each sound keeps its own element, so that it glides from one plate to the next.
     for sound in 0..now.board.size() {
-      word = now.board.sounds.find(sound) else continue
+      word = now.board.sounds.find(sound) else panic("a sound is on no plate")
       <Sound now={now} word={word} plate={@plan.plates[word]}/>
     }
     for coin in @coins key (coin.from, coin.to) {

@@ -18,7 +18,7 @@ pub view OrderPad() {
 
 view SwapLine(number: Int) {
   after = play.game.moments.get(number) else return
-  swap = after.last_swap else return
+  swap = after.last_swap else panic("a moment has no swap")
   before = play.game.moments[number - 1]
 
   <li class="by-{before.turn.name}">

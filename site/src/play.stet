@@ -150,7 +150,7 @@ task spooner_serves {
   restart on @now
 
   started = Clock.monotonic()
-  advice = await think(@now) else return
+  advice = await think(@now) else panic("Spooner has a turn but no swap")
   await sleep(max(spooners_pace - (Clock.monotonic() - started), 0s))
   make(advice.swap)
 }
