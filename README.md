@@ -9,11 +9,20 @@ The kitchen has shuffled the first sound of every word on the menu. You and Mons
 
 It's written in Stet, whose pages are experimental. This one has only been tried in Chromium.
 
+## Questions for the owner
+
+The brief doesn't settle these. Each says what the page does today.
+
+1. **Should a game in progress be kept?** A reload ends it without asking, and so does choosing another night or opponent, or pressing Pot luck during a pot luck. A pot luck's room is then gone for good. The page could save the game, or ask first.
+2. **Should Spooner explain passing up a tip to shut a loop?** He gives nothing away, so he says nothing. But it's about one in six of the tips that he passes up, and he only does it when it gains him something.
+3. **Should Start over clear the record of hints?** It does, and Spooner always answers a position the same way, so replaying a hinted win earns a star.
+4. **Should the dishes be vetted in every garbled form?** Only whole endings are screened, so Pot luck can serve "penison" and "sluttered." And in "cied" or "gentil," a moved c or g reads as s or j, which may be on the menu too. Changing the dishes could change the seven nights' words.
+
 ## Playing
 
 Press a coin to send a sound home, or press two words to swap them. Pointing at a coin, or at the second word, says what the swap would do. Tab, Enter and Escape work too.
 
-There are seven nights, each of which can be won, and Pot luck makes up more. Hint shows a best swap. Press a line of the order pad to see the room as it was. Under Options, a friend can take Spooner's place. The browser remembers the nights that you've won, with a star if you used no hint and took nothing back. It doesn't keep a game that's in progress.
+There are seven nights, each of which can be won, and Pot luck makes up more. Hint shows a best swap. Press a line of the order pad to see the room as it was. Under Options, a friend can take Spooner's place. The browser remembers the nights that you've won, with a star if you used no hint and took nothing back. It doesn't keep a game that's in progress. Choosing the night that's on show keeps its game, even while a pot luck is cooking.
 
 ## The rules
 
@@ -63,15 +72,21 @@ These hold for every board and every swap.
 - He's judged to have passed up a tip just when a legal swap would have restored a word. The swap that he made restored none.
 - Your last swap is judged to be forced only if no tip was showing, and no legal swap would have opened a shorter loop. If no tip was showing and it isn't judged forced, the loop that you could have opened is one that a legal swap opens. It's shorter than yours, and no swap opens a shorter one.
 
+**The drawing**
+
+- The middles of any two coins are placed at least 44 units apart, which is the room that each needs to be pressed. A coin with no such place would be left out. It's only tested that none is.
+
 The proofs stop at these values, before they're put into words or drawn. Apart from a few small helpers, they don't say that a call ends, or that it doesn't panic. So they don't say how quick the solver is, or that Pot luck ever finds a room.
 
 ## What's only tested
 
 - That each night can be won. A test runs the proved solver on all seven.
 - That the proofs' rules are the ones that were meant. A second version of the game, which shares none of their code, judges the solver's advice at every swap of whole games: on each night, in pot lucks, and in a room of the largest size.
-- How the kitchen shuffles, and that the menu has a word for each place. Two things rest on its shuffle: that the house rules never end a night while two garbled words are neighbors, and the reason that's given when a word can't be picked.
+- How the kitchen shuffles, and that the menu has a word for each place. Three things rest on its shuffle, and are tested on the nights and in pot lucks: that the house rules never end an evening while two garbled words are neighbors, the reason that's given when a word can't be picked, and that when you "had to" open a loop, no swap would have opened none.
+- That service never ends during your turn with a gift that Spooner passed up a tip for, which would leave it unexplained.
 - Putting figures and judgments into sentences. On random games, each number that Spooner says, and whether he says "had to" or "passed up a tip," is compared with a separate count. Hints, previews and refusals are tested by example.
 - That openings which are spelled differently also sound different, by a list of allowed spellings.
+- That each tip has a coin, and that no coin's middle is on a word. In a crowded room, a coin's edge can overlap a plate.
 - All that the page draws and does, including that Spooner makes the solver's swap, and that wins and stars are saved. Page tests play whole evenings, and read back the scores, loops, arrows, order pad and explanations. No test listens to the chimes.
 
 ## The code
