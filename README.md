@@ -9,20 +9,37 @@ The kitchen has shuffled the first sound of every word on the menu. You and Mons
 
 It's written in Stet, whose pages are experimental. This one has only been tried in Chromium.
 
-## Questions for the owner
+## The owner's rules
 
-The brief doesn't settle these. Each says what the page does today.
+The brief left these open, and the owner has settled them.
 
-1. **Should a game in progress be kept?** A reload ends it without asking, and so does choosing another night or opponent, or pressing Pot luck during a pot luck. A pot luck's room is then gone for good. The page could save the game, or ask first.
-2. **Should Spooner explain passing up a tip to shut a loop?** He gives nothing away, so he says nothing. But it's about one in six of the tips that he passes up, and he only does it when it gains him something.
-3. **Should Start over clear the record of hints?** It does, and Spooner always answers a position the same way, so replaying a hinted win earns a star.
-4. **Should the dishes be vetted in every garbled form?** Only whole endings are screened, so Pot luck can serve "penison" and "sluttered." And in "cied" or "gentil," a moved c or g reads as s or j, which may be on the menu too. Changing the dishes could change the seven nights' words.
+**The menu is polite**
+
+- No sound on a menu, put on any ending on that menu, makes a word that begins with "penis," "slut," "spaz" or "cump." That screen is a short list, and no promise about other words.
+
+**Spooner explains shutting a loop**
+
+- It's a sacrifice when a tip was showing and his swap leaves you no open loop. He names the loop that he split and its two shut parts, the shorter first. He explains it when he does the others, and in order among them.
+- Its two buttons, "Show the split" and "Show the prize," show the room just after his swap and just after yours.
+- Whenever he says "though you could have opened," he goes on to name the loop that you did open: "From the loop of 5 I took 1 tip."
+
+**The page asks before a game is thrown away**
+
+- A game is in progress from its first swap until service ends. During one, choosing another night, Pot luck or the other opponent first asks "Leave this game?" "Keep playing" or Escape keeps the game, its night and its opponent, and only "Leave" carries out the choice.
+- Nothing else asks: not Start over, Take back, or choosing the night or opponent that's already chosen.
+- A pot luck that's already cooking still opens when it's ready. Choosing the night that's on show calls it off, and keeps the game.
+
+**Also**
+
+- A reload ends the game.
+- Start over clears the record of hints, so a replay without help earns a star.
+- A sound is its letters, so a moved c or g may read softly.
 
 ## Playing
 
 Press a coin to send a sound home, or press two words to swap them. Pointing at a coin, or at the second word, says what the swap would do. Tab, Enter and Escape work too.
 
-There are seven nights, each of which can be won, and Pot luck makes up more. Hint shows a best swap. Press a line of the order pad to see the room as it was. Under Options, a friend can take Spooner's place. The browser remembers the nights that you've won, with a star if you used no hint and took nothing back. It doesn't keep a game that's in progress. Choosing the night that's on show keeps its game, even while a pot luck is cooking.
+There are seven nights, each of which can be won, and Pot luck makes up more. Hint shows a best swap. Press a line of the order pad to see the room as it was. Under Options, a friend can take Spooner's place. The browser remembers the nights that you've won, with a star if you used no hint and took nothing back.
 
 ## The rules
 
