@@ -16,6 +16,13 @@ spec fn is_cut_at_first_vowel(word: Word) -> Bool {
 
 spec fn is_vowel(letter: u8) -> Bool { letter is 'a' | 'e' | 'i' | 'o' | 'u' }
 
+// This is a short list, and no promise about other words.
+const rude_beginnings: List<Text> = ["penis", "slut", "spaz", "cump"]
+
+spec fn is_polite(word: Word) -> Bool {
+  every beginning in rude_beginnings { not word.text().starts_with(beginning) }
+}
+
 pub data Dish { name: Text, picture: Text }
 
 // Table Two is a regular, and always has this.
@@ -46,9 +53,15 @@ pub type Menu { pub readonly dishes: List<Dish> = [], pub readonly words: List<W
   claim every later in 0..@words.size {
     every earlier in 0..later { @words[earlier].sound != @words[later].sound }
   }
+  // Any sound can land on any ending.
+  claim every one in @words {
+    every other in @words { is_polite(Word { sound: one.sound, ending: other.ending }) }
+  }
 
 // Returns a word as the kitchen has left it on this board.
 pub fn Menu.as_served(self, board: Board, word: Int) -> Word {
+  claim is_polite(result)
+
   Word { sound: @words[board.sounds[word]].sound, ending: @words[word].ending }
 }
 
