@@ -64,6 +64,7 @@ These hold for every board and every swap.
 **The board**
 
 - No sound is repeated, lost or made up, and no two words on a menu open with the same letters before their first vowel. If the menu has a word for each place, each of its sounds is served once.
+- No sound on a menu, put on any of its endings, makes a word that begins with one of the four screened beginnings. So no word is served that way, on any board.
 - Every swap splits one loop or joins two. The two parts have just the words of the whole, and no other loop changes.
 - Each garbled word is in just one of the listed loops.
 - Tables are neighbors just when they're side by side in a row, or one is straight behind the other.
@@ -99,7 +100,7 @@ The proofs stop at these values, before they're put into words or drawn. Apart f
 
 - That each night can be won. A test runs the proved solver on all seven.
 - That the proofs' rules are the ones that were meant. A second version of the game, which shares none of their code, judges the solver's advice at every swap of whole games: on each night, in pot lucks, and in a room of the largest size.
-- How the kitchen shuffles, and that the menu has a word for each place. Three things rest on its shuffle, and are tested on the nights and in pot lucks: that the house rules never end an evening while two garbled words are neighbors, the reason that's given when a word can't be picked, and that when you "had to" open a loop, no swap would have opened none.
+- How the kitchen shuffles, and that it finds a menu with a word for each place. Three things rest on its shuffle, and are tested on the nights and in pot lucks: that the house rules never end an evening while two garbled words are neighbors, the reason that's given when a word can't be picked, and that when you "had to" open a loop, no swap would have opened none.
 - That service never ends during your turn with a gift that Spooner passed up a tip for, which would leave it unexplained.
 - Putting figures and judgments into sentences. On random games, each number that Spooner says, and whether he says "had to" or "passed up a tip," is compared with a separate count. Hints, previews and refusals are tested by example.
 - That openings which are spelled differently also sound different, by a list of allowed spellings.

@@ -29,7 +29,7 @@
 🍆 stuffed baby marrow
 🥣 spicy tomato broth
 🦐 grilled jumbo prawns
-🍔 double venison burger
+🍔 double vegan burger
 🥤 frozen mango smoothie
 🦀 dressed snow crab
 🥩 slow roast garlic lamb

@@ -23,6 +23,12 @@ spec fn is_polite(word: Word) -> Bool {
   every beginning in rude_beginnings { not word.text().starts_with(beginning) }
 }
 
+// Whether one word's sound would be rude on the other's ending.
+fn makes_rude(one: Word, other: Word) -> Bool {
+  served = one.sound + other.ending
+  rude_beginnings.any(beginning => served.starts_with(beginning))
+}
+
 pub data Dish { name: Text, picture: Text }
 
 // Table Two is a regular, and always has this.
@@ -79,12 +85,14 @@ pub proof fn each_sound_is_served_once(menu: Menu, board: Board, word: Int, othe
   claim (served == menu.words[word]) == board.is_restored(word)
 }
 
-// Returns none if the dish would repeat a sound.
+// Returns none if the dish would repeat a sound, or let a swap make a rude word.
 fn Menu.with_dish(self, dish: Dish) -> Menu? {
   var longer = self
   for word in dish.words() {
     if longer.words.any(other => other.sound == word.sound) { return none }
-    longer = Menu { dishes: longer.dishes, words: longer.words + [word] }
+    words = longer.words + [word]
+    if words.any(other => makes_rude(word, other) or makes_rude(other, word)) { return none }
+    longer = Menu { dishes: longer.dishes, words }
   }
 
   longer.dishes.push(dish)

@@ -26,6 +26,23 @@ test "a dish that repeats a sound is turned away" {
   expect menu.with_dish(Dish { name: "mushy peas", picture: "" }) is none
 }
 
+test "two dishes that could make a rude word don't share a menu, whichever comes first" {
+  (one, other) = each(
+    ("pork chops", "double venison burger"),
+    ("slow roast beef", "flame grilled buttered lobster"),
+    ("spicy tomato broth", "glazed donut"),
+    ("lentil curry", "steamed dumplings"),
+  )
+  (first, second) = each((one, other), (other, one))
+  menu = Menu {}.with_dish(Dish { name: first, picture: "" }) else panic("the menu is empty")
+  expect menu.with_dish(Dish { name: second, picture: "" }) is none
+}
+
+test "every dish can share a menu with the pork chops" {
+  menu = Menu {}.with_dish(the_usual) else panic("the menu is empty")
+  expect dishes.filter(dish => menu.with_dish(dish) is none) == []
+}
+
 test "each table gets a dish of its size, and Table Two gets the pork chops" (seed: u32) {
   var rng = random.new(seed)
   menu = choose([5, 2, 4, 3, 5, 2], edit rng) else panic("there's no such menu")
