@@ -61,7 +61,7 @@ test "Spooner tells you of a shorter loop that you could have opened" {
   expect tab.texts(css("blockquote")) == [
     "On swap 7 I passed up a tip and left you a loop of 2. "
       + "You took 2 tips, and then you opened a loop of 6, "
-      + "though you could have opened a loop of 5. From that I took 6 tips.",
+      + "though you could have opened a loop of 5. From the loop of 6 I took 6 tips.",
   ]
 }
 

@@ -187,5 +187,13 @@ fn Sacrifice.reply_sentence(self) -> Text {
 
 fn Sacrifice.payoff_sentence(self) -> Text {
   if @prize.open_loops.is_empty() { return "Touché." }
-  "From that I took {wording.tips(@prize.tips)}."
+
+  // After he has named a loop that you didn't open, "that" would seem to mean it.
+  source = if @reply is :could_have_opened(_) {
+    wording.the_loops(@prize.open_loops)
+  } else {
+    "that"
+  }
+
+  "From {source} I took {wording.tips(@prize.tips)}."
 }

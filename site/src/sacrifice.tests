@@ -101,7 +101,7 @@ test "if you could have opened a shorter loop, he says so" {
   expect speeches(game) == [
     "On swap 7 I passed up a tip and left you a loop of 2. "
       + "You took 2 tips, and then you opened a loop of 6, "
-      + "though you could have opened a loop of 5. From that I took 6 tips.",
+      + "though you could have opened a loop of 5. From the loop of 6 I took 6 tips.",
   ]
 }
 
@@ -122,7 +122,7 @@ test "he names the shorter loop after a gift of two loops too" {
   expect speeches(game) == [
     "On swap 5 I passed up a tip and left you loops of 2 and 2. "
       + "You took 4 tips, and then you opened a loop of 6, "
-      + "though you could have opened a loop of 5. From that I took 6 tips.",
+      + "though you could have opened a loop of 5. From the loop of 6 I took 6 tips.",
   ]
 }
 
@@ -131,8 +131,18 @@ test "when loops of 5, 6 and 7 could have been opened, he names the shortest" {
   expect speeches(game) == [
     "On swap 3 I passed up a tip and left you a loop of 2. "
       + "You took 2 tips, and then you opened a loop of 7, "
-      + "though you could have opened a loop of 5. From that I took 7 tips.",
+      + "though you could have opened a loop of 5. From the loop of 7 I took 7 tips.",
   ]
+}
+
+test "after naming a loop that you didn't open, he says which one his tips came from" {
+  game = against_spooner(:friday, ["chork bicy", "sork pesame", "neef sloney"])
+  expect speeches(game) == [
+    "On swap 3 I passed up a tip and left you a loop of 2. "
+      + "You took 2 tips, and then you opened a loop of 7, "
+      + "though you could have opened a loop of 6. From the loop of 7 I took 2 tips.",
+  ]
+  expect game.swaps_made() == 8
 }
 
 test "two short loops at tables that aren't neighbors couldn't have been opened" {
@@ -218,7 +228,10 @@ test "every number that he says is on the board or the scoreboard" (picks: [u8; 
       if not open_lengths(prize).is_empty() {
         expected += open_lengths(prize)
         before = game.moments[sacrifice.prize.start - 1]
-        if shorter_choice(before, prize) is some(length) { expected.push(length) }
+        if shorter_choice(before, prize) is some(length) {
+          expected += [length] + open_lengths(prize)
+        }
+
         expected.push(end.tips(:rival) - prize.tips(:rival))
       }
 
