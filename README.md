@@ -47,7 +47,7 @@ There are seven nights, each of which can be won, and Pot luck makes up more. Hi
 - A swap trades the sounds of two garbled words at neighboring tables. Diagonal tables aren't neighbors, and a table isn't its own.
 - Each restored word earns a tip and stays fixed. After a swap that earns a tip, that waiter has to move again.
 - Each swap uses one from a shared supply. Service ends when they run out or none can be made, and the most tips wins.
-- Spooner makes a sacrifice when he leaves you an open loop, and either passed up a tip to do it, or next gets a longer loop and more tips than you did. He explains it once your turn and his next have both ended.
+- Spooner makes a sacrifice when he passes up a tip, whether he leaves you an open loop or none. He also makes one when he leaves you an open loop, and next gets a longer loop and more tips than you did. He explains it once your turn and his next have both ended.
 - The loop lengths and tips that Spooner quotes match the board, including a loop that he says you could have opened.
 - Spooner says that you "had to" open a loop only if no tip was showing before your last swap, and no legal swap would have opened a shorter loop. If one would have, he names the shortest that you could have opened, whether or not it would have scored better. If a tip was showing, he just says what you left him.
 
@@ -88,6 +88,7 @@ These hold for every board and every swap.
 - Every sacrifice that has played out is found, once and in order, and nothing else is.
 - An explanation's figures for what was played come from two turns in a row, yours and then Spooner's. Each loop is a real, open loop on the board at the start of its turn, none is listed twice, no open loop is left out, and the tips are the number of words restored in that turn.
 - He's judged to have passed up a tip just when a legal swap would have restored a word. The swap that he made restored none.
+- He's judged to have shut a loop just when he passed up a tip and left none showing. His swap then split one loop in two, and the three lengths are those on the boards before and after it, with the shorter part first. Your turn after it was one swap, which earned nothing.
 - Your last swap is judged to be forced only if no tip was showing, and no legal swap would have opened a shorter loop. If no tip was showing and it isn't judged forced, the loop that you could have opened is one that a legal swap opens. It's shorter than yours, and no swap opens a shorter one.
 
 **The drawing**
@@ -101,7 +102,7 @@ The proofs stop at these values, before they're put into words or drawn. Apart f
 - That each night can be won. A test runs the proved solver on all seven.
 - That the proofs' rules are the ones that were meant. A second version of the game, which shares none of their code, judges the solver's advice at every swap of whole games: on each night, in pot lucks, and in a room of the largest size.
 - How the kitchen shuffles, and that it finds a menu with a word for each place. Three things rest on its shuffle, and are tested on the nights and in pot lucks: that the house rules never end an evening while two garbled words are neighbors, the reason that's given when a word can't be picked, and that when you "had to" open a loop, no swap would have opened none.
-- That service never ends during your turn with a gift that Spooner passed up a tip for, which would leave it unexplained.
+- That once Spooner has passed up a tip, service never ends before your turn does, which would leave it unexplained.
 - Putting figures and judgments into sentences. On random games, each number that Spooner says, and whether he says "had to" or "passed up a tip," is compared with a separate count. Hints, previews and refusals are tested by example.
 - That openings which are spelled differently also sound different, by a list of allowed spellings.
 - That each tip has a coin, and that no coin's middle is on a word. In a crowded room, a coin's edge can overlap a plate.

@@ -43,7 +43,9 @@ pub view Sacrifices() {
       for made in @found key made.gift.start {
         <blockquote>{made.explanation()}</blockquote>
         <div class="row">
-          <LookBack moment={made.gift.start} class="small">"Show the gift"</LookBack>
+          <LookBack moment={made.gift.start} class="small">
+            if made.deed is :shut_loop(_) { "Show the split" } else { "Show the gift" }
+          </LookBack>
           <LookBack moment={made.prize.start} class="small">"Show the prize"</LookBack>
         </div>
       }

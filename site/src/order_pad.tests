@@ -65,6 +65,31 @@ test "Spooner tells you of a shorter loop that you could have opened" {
   ]
 }
 
+test "Spooner explains shutting a loop, and shows the split" {
+  set_time_limit(120s)
+  tab = open_tab("/")
+  tab.click("Saturday")
+  swap(tab, "mops", "stelt")
+  swap(tab, "stops", "dacked")
+  swap(tab, "chork", "pacon")
+  swap(tab, "dops", "chacon")
+  swap(tab, "bouble", "spoth")
+  wait_for_spooner(tab)
+  expect tab.count(css(".line")) == 7 and tab.count(css("blockquote")) == 0
+  swap(tab, "bouble", "bromato")
+  wait_for_spooner(tab)
+  expect tab.texts(css("blockquote")) == [
+    "On swap 7 I passed up a tip and split a loop of 4 into shut loops of 2 and 2. "
+      + "You then had to open a loop of 4. From that I took 4 tips.",
+  ]
+
+  expect tab.texts(css(".sacrifices button")) == ["Show the split", "Show the prize"]
+  tab.click("Show the split")
+  expect loops(tab) == "3 shut, 4 shut, 4 shut, 2 shut, 2 shut"
+  tab.click("Show the prize")
+  expect loops(tab) == "3 shut, 4 shut, 4 shut, 4 open"
+}
+
 test "taking back a swap takes back the explanation, even while its board is on show" {
   tab = open_tab("/")
   win_monday(tab)

@@ -64,7 +64,22 @@ test "if you shut his gift and leave him nothing, he admits it" {
   ]
 }
 
-test "a tip that he passes up by shutting its loop gives you nothing, and is no sacrifice" {
+test "shutting a loop is explained once both turns have ended, with the shorter part first" {
+  // He takes one word of the loop of 6, and leaves the rest at their own tables, either way round.
+  swaps = open_six + [(6, 7), each((6, 9), (9, 6))] + open_four + take_four + [(4, 8)]
+  expect explanations(swaps[..each(0..8)]).is_empty()
+  expect explanations(swaps) == [
+    "On swap 3 I passed up a tip and split a loop of 5 into shut loops of 2 and 3. "
+      + "You then had to open a loop of 4. From that I took 4 tips.",
+  ]
+}
+
+test "if the swap after his split is the last, he says that he took no tips" {
+  swaps = open_six + [(6, 7), (6, 9)] + open_four
+  expect explanations(swaps, supply: 4)[0].ends_with("a loop of 4. From that I took no tips.")
+}
+
+test "if service ends with his split, you have no turn for him to explain" {
   game = game_of(quiet_room(2, [2, 2, 3, 3], 3), open_six + [(6, 7), (6, 9)])
   expect game.moments[2].has_tip_showing() and not game.now().has_tip_showing()
   expect game.now().turn == :you and speeches(game).is_empty()
@@ -79,12 +94,16 @@ fn against_spooner(night: Night, swaps: [Str]) -> Game {
     plates = List.filled_by(board.size(), word => evening.menu.as_served(board, word).text())
     words = swap.split(' ').list().map(word => plates.find(word) else panic("no plate has {word}"))
     expect game.play(Swap { a: words[0], b: words[1] })
-    while game.now().turn == :rival and solver.advise(game.now()) is some(advice) {
-      expect game.play(advice.swap)
-    }
+    let_spooner_serve(edit game)
   }
 
   game
+}
+
+fn let_spooner_serve(edit game: Game) {
+  while game.now().turn == :rival and solver.advise(game.now()) is some(advice) {
+    expect game.play(advice.swap)
+  }
 }
 
 // After these, you can open a loop of 5 or of 6.
@@ -143,6 +162,31 @@ test "after naming a loop that you didn't open, he says which one his tips came 
       + "though you could have opened a loop of 6. From the loop of 7 I took 2 tips.",
   ]
   expect game.swaps_made() == 8
+}
+
+test "on Saturday he explains shutting a loop, but not until his next turn has ended" {
+  swaps = ["mops stelt", "stops dacked", "chork pacon", "dops chacon", "bouble spoth"]
+  early = against_spooner(:saturday, swaps)
+  expect early.swaps_made() == 7 and speeches(early).is_empty()
+  expect speeches(against_spooner(:saturday, swaps + ["bouble bromato"])) == [
+    "On swap 7 I passed up a tip and split a loop of 4 into shut loops of 2 and 2. "
+      + "You then had to open a loop of 4. From that I took 4 tips.",
+  ]
+}
+
+test "on Friday he shuts two loops in a row, and explains each after two more turns" {
+  swaps = ["spops pesame", "prumbo dalamari", "chork crisotto"]
+  first = "On swap 5 I passed up a tip and split a loop of 4 into shut loops of 2 and 2. "
+    + "You then opened a loop of 5, though you could have opened a loop of 4. "
+    + "From the loop of 5 I took 1 tip."
+  var game = against_spooner(:friday, swaps)
+  expect game.swaps_made() == 8 and speeches(game) == [first]
+
+  expect game.play(game.now().legal_swaps()[0])
+  expect speeches(game) == [first]
+  let_spooner_serve(edit game)
+  [earlier, later] = speeches(game) else panic("there should be two explanations")
+  expect earlier == first and later.starts_with("On swap 8 I passed up a tip and split a loop")
 }
 
 test "two short loops at tables that aren't neighbors couldn't have been opened" {
@@ -224,7 +268,15 @@ test "every number that he says is on the board or the scoreboard" (picks: [u8; 
       gift = game.moments[sacrifice.gift.start]
       (prize, end) = (game.moments[sacrifice.prize.start], game.moments[sacrifice.prize.end])
       swap_number = game.moments[0].swaps_left - gift.swaps_left
-      var expected = [swap_number] + open_lengths(gift) + [prize.tips(:you) - gift.tips(:you)]
+      var expected: List<Int> = [swap_number]
+      if open_lengths(gift).is_empty() {
+        Swap { a, b } = gift.last_swap else panic("he has made a swap")
+        expected += open_lengths(game.moments[sacrifice.gift.start - 1])
+        expected += [length_from(gift, a), length_from(gift, b)].sorted()
+      } else {
+        expected += open_lengths(gift) + [prize.tips(:you) - gift.tips(:you)]
+      }
+
       if not open_lengths(prize).is_empty() {
         expected += open_lengths(prize)
         before = game.moments[sacrifice.prize.start - 1]
@@ -244,14 +296,16 @@ test "he says that you had to just when you had no tip and no shorter loop" (pic
   for game in random_games(picks) {
     for sacrifice in find_all(game) {
       (before, after) = (game.moments[sacrifice.gift.end - 1], game.moments[sacrifice.gift.end])
-      phrases = ["you left me", "you could have opened", "you had to open"]
+      is_after_split = open_lengths(game.moments[sacrifice.gift.start]).is_empty()
+      had_to = if is_after_split { "You then had to open" } else { "but then you had to open" }
+      phrases = ["you left me", "you could have opened", "had to open", had_to]
       said = phrases.filter(phrase => sacrifice.explanation().contains(phrase))
       if not open_lengths(before).is_empty() {
         expect said == ["you left me"]
       } else if shorter_choice(before, after) is not none {
         expect said == ["you could have opened"]
       } else {
-        expect said == ["you had to open"]
+        expect said == ["had to open", had_to]
       }
     }
   }
@@ -284,11 +338,11 @@ test "with no tip showing, every swap opens a loop" (deal: Deal, picks: [u8; 23]
   }
 }
 
-// The claims would allow silence if service ended during your turn. What rules that out is his
+// The claims would allow silence if service ended before your turn did. What rules that out is his
 // play.
-test "each gift that Spooner passes up a tip for is explained by the end" {
+test "each tip that Spooner passes up is explained once by the end" {
   set_time_limit(120s)
-  var rng = random.new(1), gifts = 0
+  var rng = random.new(1), gifts = 0, splits = 0
   for night in Night.all {
     for _ in 0..6 {
       game = mostly_greedy_game(night, edit rng)
@@ -296,15 +350,15 @@ test "each gift that Spooner passes up a tip for is explained by the end" {
       for n in 1..game.moments.size {
         (before, after) = (game.moments[n - 1], game.moments[n])
         is_handover = before.turn == :rival and after.turn == :you
-        if is_handover and before.has_tip_showing() and after.has_tip_showing() {
-          expect explained.has(n)
-          gifts += 1
+        if is_handover and before.has_tip_showing() {
+          expect explained.count(start => start == n) == 1
+          if after.has_tip_showing() { gifts += 1 } else { splits += 1 }
         }
       }
     }
   }
 
-  expect gifts >= 20
+  expect gifts >= 20 and splits >= 3
 }
 
 // Plays a night against Spooner, in which you take most of the tips that you see.

@@ -12,6 +12,17 @@ proof fn open_loop_shows_a_tip(now: Service, loops: [List<Int>]) {
   claim shows_a_tip(now) == (loops.size > 0)
 }
 
+// With no tip showing, no swap can restore a word.
+proof fn no_tip_ends_the_turn(game: Game, turn: Turn) {
+  require matches_boards(game, turn) and turn.start < turn.end
+  claim shows_a_tip(game.moments[turn.start]) or (turn.end == turn.start + 1 and turn.tips == 0)
+
+  (first, next) = (game.moments[turn.start], game.moments[turn.start + 1])
+  if shows_a_tip(first) { return }
+  prove follows(first, next)
+  prove every word in 0..first.board.size() { not is_newly_restored(first, next, word) }
+}
+
 proof fn longer_is_on_board(game: Game, gift: Turn, prize: Turn) {
   require matches_boards(game, gift) and matches_boards(game, prize)
   claim (longest(prize) > longest(gift))
