@@ -27,7 +27,8 @@ The brief left these open, and the owner has settled them.
 
 - A game is in progress from its first swap until service ends. During one, choosing another night, Pot luck or the other opponent first asks "Leave this game?" "Keep playing" or Escape keeps the game, its night and its opponent, and only "Leave" carries out the choice.
 - Nothing else asks: not Start over, Take back, or choosing the night or opponent that's already chosen.
-- A pot luck that's already cooking still opens when it's ready. Choosing the night that's on show calls it off, and keeps the game.
+- Pot luck always deals a new room, so it asks during a pot luck too. A game whose swaps have all been taken back isn't in progress. Spooner goes on serving while the question is open.
+- A pot luck that's already cooking still opens when it's ready, even after "Keep playing" to a later question. If that question is still open, it goes away. Choosing the night that's on show calls the pot luck off, and keeps the game.
 
 **Also**
 
@@ -91,6 +92,10 @@ These hold for every board and every swap.
 - He's judged to have shut a loop just when he passed up a tip and left none showing. His swap then split one loop in two, and the three lengths are those on the boards before and after it, with the shorter part first. Your turn after it was one swap, which earned nothing.
 - Your last swap is judged to be forced only if no tip was showing, and no legal swap would have opened a shorter loop. If no tip was showing and it isn't judged forced, the loop that you could have opened is one that a legal swap opens. It's shorter than yours, and no swap opens a shorter one.
 
+**Leaving a game**
+
+- The code that opens an evening or changes the opponent is never called until a check has said that the game may be left. For a game in progress, that check passes only if the question was accepted, and for any other game it always passes. It's only tested that the check is given the game on the screen, that "Leave" is the button that accepts, and that nothing else asks.
+
 **The drawing**
 
 - The middles of any two coins are placed at least 44 units apart, which is the room that each needs to be pressed. A coin with no such place would be left out. It's only tested that none is.
@@ -106,7 +111,7 @@ The proofs stop at these values, before they're put into words or drawn. Apart f
 - Putting figures and judgments into sentences. On random games, each number that Spooner says, and whether he says "had to" or "passed up a tip," is compared with a separate count. Hints, previews and refusals are tested by example.
 - That openings which are spelled differently also sound different, by a list of allowed spellings.
 - That each tip has a coin, and that no coin's middle is on a word. In a crowded room, a coin's edge can overlap a plate.
-- All that the page draws and does, including that Spooner makes the solver's swap, and that wins and stars are saved. Page tests play whole evenings, and read back the scores, loops, arrows, order pad and explanations. No test listens to the chimes.
+- All that the page draws and does, including that Spooner makes the solver's swap, that wins and stars are saved, and that the question works by keyboard and on a phone. Page tests play whole evenings, and read back the scores, loops, arrows, order pad and explanations. No test listens to the chimes.
 
 ## The code
 
@@ -125,6 +130,6 @@ It's all in site/src, with each file's tests and styles beside it.
 The page uses Stet's look, icons, dialog and menus. It leaves out these parts:
 
 - extra/data_table, since the order pad is a list of buttons in a fixed order, with no columns to sort.
-- Tabs, since their arrow keys select at once, and choosing a night ends the game in progress.
+- Tabs, since their arrow keys select at once, and choosing a night asks to leave the game in progress.
 - Toasts and tooltips, which would cover the arrows. Previews and refusals go in a line above the room.
 - Shortcuts, since the only key of its own is Escape.

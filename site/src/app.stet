@@ -1,4 +1,5 @@
 import icons { Icon }
+import widgets/dialog
 import widgets/menus
 import ./calendar { Calendar, EveningCard }
 import ./chimes
@@ -8,6 +9,10 @@ import ./order_pad { OrderPad, Sacrifices }
 import ./play
 import ./prompt { Prompt }
 import ./scoreboard { LoopList, Scoreboard }
+
+// Nothing changes the evening or the opponent without first seeing whether the game may be left.
+claim before play.open_evening(_) { play.may_leave returned true }
+claim before play.play_against(_) { play.may_leave returned true }
 
 view Page() {
   <div class="bistro dark" on.keydown.escape={play.look_at(none)}>
@@ -37,16 +42,20 @@ view Page() {
         <OrderPad/>
       </div>
     </main>
+    <dialog.ConfirmDialog/>
   </div>
 }
 
 view Options() {
   <menus.Menu class="ghost icon" aria-label="Options">
     view label() { <Icon name={icons.settings}/> }
-    <menus.RadioItem checked={play.opponent == :spooner} on.click={play.play_against(:spooner)}>
+    <menus.RadioItem
+      checked={play.opponent == :spooner}
+      on.click={play.choose(:opponent(:spooner))}
+    >
       "Play Spooner"
     </menus.RadioItem>
-    <menus.RadioItem checked={play.opponent == :friend} on.click={play.play_against(:friend)}>
+    <menus.RadioItem checked={play.opponent == :friend} on.click={play.choose(:opponent(:friend))}>
       "Play a friend"
     </menus.RadioItem>
     <hr/>

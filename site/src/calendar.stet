@@ -13,7 +13,7 @@ pub view Calendar() {
       <button
         aria-label={if mark is some(earned) { "{night.title}, {earned.name}" } else { night.title }}
         aria-pressed={play.night == night}
-        on.click={play.open_evening(night)}
+        on.click={play.choose(:evening(night))}
       >
         {night.title[..3]}
         if mark is some(earned) {
@@ -26,8 +26,8 @@ pub view Calendar() {
     }
     <button
       aria-pressed={play.night is none}
-      aria-busy={play.open_evening.running}
-      on.click={play.open_evening(none)}
+      aria-busy={play.is_cooking}
+      on.click={play.choose(:evening(none))}
     >
       "Pot luck"
     </button>
@@ -56,8 +56,8 @@ view Result() {
   if not @is_done_here {
     <button class="primary" on.click={play.start_over()}>"Try again"</button>
   } else if play.night?.next() is some(next) {
-    <button class="primary" on.click={play.open_evening(next)}>"On to {next.title}"</button>
+    <button class="primary" on.click={play.choose(:evening(next))}>"On to {next.title}"</button>
   } else {
-    <button class="primary" on.click={play.open_evening(none)}>"Deal a pot luck"</button>
+    <button class="primary" on.click={play.choose(:evening(none))}>"Deal a pot luck"</button>
   }
 }

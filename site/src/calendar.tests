@@ -1,6 +1,7 @@
 import test_tabs { BrowserTab, becomes_true, css, open_tab, wait }
 import ./page_helpers {
-  choose_option, loops, prompt, restore, score, swap, wait_for_spooner, win_monday,
+  choose_option, is_asking, loops, press_pot_luck, prompt, restore, score, swap, wait_for_spooner,
+  win_monday,
 }
 
 with test_tabs
@@ -98,7 +99,7 @@ test "beating a friend leaves no mark, and a stranded table's dinner is named" {
 test "pot luck deals a room that the hints can win" {
   set_time_limit(120s)
   tab = open_tab("/")
-  tab.click(css("button", text: "Pot luck"))
+  press_pot_luck(tab)
   expect becomes_true(30s, () => tab.texts(css(".evening h2")) == ["Pot luck"])
   follow_the_hints(tab)
   expect tab.has_text(css(".result h2"), "You win") and tab.is_visible("Deal a pot luck")
@@ -106,7 +107,7 @@ test "pot luck deals a room that the hints can win" {
 
 test "a night that's chosen while pot luck is cooking isn't replaced by it" {
   tab = open_tab("/")
-  tab.click(css("button", text: "Pot luck"))
+  press_pot_luck(tab)
   night = each("Monday", "Tuesday")
   tab.click(night)
   wait(5s)
@@ -117,16 +118,19 @@ test "pressing the night or the opponent that's already chosen keeps the game" {
   tab = open_tab("/")
   restore(tab, "deep")
   tab.click("Monday")
+  expect not is_asking(tab)
   choose_option(tab, "Play Spooner")
-  expect score(tab) == "1 tip, 0 tips, 17 swaps left"
+  expect not is_asking(tab) and score(tab) == "1 tip, 0 tips, 17 swaps left"
 }
 
 test "going back to the night that's on show while pot luck is cooking keeps the game" {
   tab = open_tab("/")
   restore(tab, "deep")
-  tab.click(css("button", text: "Pot luck"))
+  press_pot_luck(tab)
+  tab.click("Leave")
   expect tab.is_visible("Monday night")
   tab.click("Monday")
+  expect not is_asking(tab)
   wait(5s)
   expect tab.is_visible("Monday night") and score(tab) == "1 tip, 0 tips, 17 swaps left"
 }
@@ -144,7 +148,9 @@ test "whatever was pressed before, a game is lost only when another night opens"
     }
 
     before = score(tab)
-    if button == "Pot luck" { tab.click(css("button", text: button)) } else { tab.click(button) }
+    if button == "Pot luck" { press_pot_luck(tab) } else { tab.click(button) }
+    expect is_asking(tab) == (button != night)
+    if button != night { tab.click("Leave") }
 
     // No time passes, so pot luck is never ready.
     is_fresh = button != "Pot luck" and button != night

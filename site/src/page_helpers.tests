@@ -17,6 +17,10 @@ pub fn choose_option(tab: BrowserTab, option: Str) {
   tab.click(option)
 }
 
+pub fn press_pot_luck(tab: BrowserTab) { tab.click(css("button", text: "Pot luck")) }
+
+pub fn is_asking(tab: BrowserTab) -> Bool { tab.is_visible("Leave this game?") }
+
 pub fn prompt(tab: BrowserTab) -> Text { tab.texts(css(".prompt")).join("") }
 
 pub fn score(tab: BrowserTab) -> Text { tab.texts(css(".tips, .swaps-left")).join(", ") }

@@ -1,12 +1,13 @@
 // The game that's on the screen, and the swap that someone is in the middle of making.
 import worker
+import widgets/dialog
 import ./chimes
 import ./game { Game }
 import ./kitchen
 import ./narration
 import ./opponent { Opponent }
 import ./progress
-import ./service { Service, Swap }
+import ./service { Service, Swap, is_legal }
 import ./solver { Advice }
 import ./week { Night }
 
@@ -121,18 +122,53 @@ pub fn start_over() {
   forget_position()
 }
 
-// Choosing the night that's on show keeps its game, and calls off any pot luck that's cooking.
-pub action open_evening(chosen: Night?) {
+// The night is none for pot luck, which is always a new room.
+pub type Choice = evening(Night?) | opponent(Opponent)
+
+pub action choose(choice: Choice) {
   restart if running
 
-  if chosen is not none and chosen == @night { return }
-  @evening = if chosen is some(night) { night.evening() } else { await cook_pot_luck() }
+  match choice {
+    // Choosing the night that's on show keeps its game, and calls off any pot luck that's cooking.
+    :evening(some(chosen)) if chosen == @night => open_evening.stop()
+    :evening(chosen) => if await may_leave(@game) { open_evening(chosen) }
+    :opponent(chosen) => if chosen != @opponent and await may_leave(@game) { play_against(chosen) }
+  }
+}
+
+fn may_leave(played: Game) -> Bool {
+  spec is_in_progress = played.moments.size > 1 and any swap: Swap { is_legal(played.now(), swap) }
+  claim if result and is_in_progress { dialog.confirm returned true }
+  claim result or is_in_progress
+
+  if played.swaps_made() == 0 or played.now().is_over() { return true }
+  await dialog.confirm(
+    "Leave this game?",
+    accept: "Leave",
+    decline: "Keep playing",
+    is_destructive: true,
+  )
+}
+
+pub live is_cooking = open_evening.running
+
+action open_evening(chosen: Night?) {
+  restart if running
+
+  if chosen is some(night) {
+    @evening = night.evening()
+  } else {
+    @evening = await cook_pot_luck()
+
+    // A question that was asked meanwhile is about the game that this replaces.
+    choose.stop()
+  }
+
   @night = chosen
   start_over()
 }
 
-pub fn play_against(chosen: Opponent) {
-  if chosen == @opponent { return }
+fn play_against(chosen: Opponent) {
   @opponent = chosen
   start_over()
 }
