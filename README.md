@@ -28,10 +28,22 @@ The brief left these open, and the owner has settled them.
 - A game is in progress from its first swap until service ends. During one, choosing another night, Pot luck or the other opponent first asks "Leave this game?" "Keep playing" or Escape keeps the game, its night and its opponent, and only "Leave" carries out the choice.
 - Nothing else asks: not Start over, Take back, or choosing the night or opponent that's already chosen.
 - Pot luck always deals a new room, so it asks during a pot luck too. A game whose swaps have all been taken back isn't in progress. Spooner goes on serving while the question is open.
-- A pot luck that's already cooking still opens when it's ready, even after "Keep playing" to a later question. If that question is still open, it goes away. Choosing the night that's on show calls the pot luck off, and keeps the game.
+- A pot luck that's already cooking is called off by answering a later question with "Keep playing" or Escape, or by choosing the night that's on show. Otherwise it opens when it's ready, and a question that's still open goes away.
+
+**Going over the game**
+
+- When service ends, and never before, the result card offers "Go over the game," whatever the result, the evening or the opponent.
+- A waiter's outlook is the final margin if both play their best from that moment, as Hint gives it. A slip is a swap that lowers its maker's outlook, and its cost is the drop. One that changes the outlook among win, draw and loss is a turning point.
+- The review gives the first waiter's opening outlook, and then each slip once, in order, from its maker's side. It adds up: that outlook, less the cost of their slips, plus the cost of the other's, is the final margin.
+- A slip's better swap is the one that Hint would have shown, and all four words read as they did just before the slip. Your own two are in the order that you picked them.
+- "Show the better swap" looks back at the room just before the slip, and marks those two words. It changes nothing, and takes away no star.
+- "Play from here" returns the game to exactly that position. It counts as taking back, so a win earns a check and no new star. From a slip on swap 1 no swap stands, so leaving doesn't ask until one is made.
+- While the review is open, each slip's line on the order pad shows its cost. Each explanation in which Spooner passed up a tip, a shut loop included, ends with how far his outlook would have dropped by the best swap that earned one.
+- The review goes away, even half worked out, whenever the game changes, and only then. Looking back and Escape leave it open, and it stays while a pot luck is still cooking.
 
 **Also**
 
+- Shut loops at the same or neighboring tables differ in color.
 - A reload ends the game.
 - Start over clears the record of hints, so a replay without help earns a star.
 - A sound is its letters, so a moved c or g may read softly.
