@@ -131,8 +131,12 @@ pub action choose(choice: Choice) {
   match choice {
     // Choosing the night that's on show keeps its game, and calls off any pot luck that's cooking.
     :evening(some(chosen)) if chosen == @night => open_evening.stop()
-    :evening(chosen) => if await may_leave(@game) { open_evening(chosen) }
-    :opponent(chosen) => if chosen != @opponent and await may_leave(@game) { play_against(chosen) }
+    :opponent(chosen) if chosen == @opponent => return
+
+    // Someone who keeps playing doesn't want a pot luck to replace their game either.
+    _ if not await may_leave(@game) => open_evening.stop()
+    :evening(chosen) => open_evening(chosen)
+    :opponent(chosen) => play_against(chosen)
   }
 }
 

@@ -128,16 +128,39 @@ test "a pot luck that's already cooking opens when it's ready, without asking" {
   expect not is_asking(tab) and tab.count(css(".line")) == 0
 }
 
-test "a later question doesn't call off a pot luck, and goes when that opens" {
+test "a later question that isn't answered goes when a pot luck opens" {
   set_time_limit(120s)
   tab = monday_in_progress()
   press_pot_luck(tab)
   tab.click("Leave")
   choose_by_label(tab, each("Tuesday", "Play a friend"))
   expect is_asking(tab)
-  if each(true, false) { tab.click("Keep playing") }
   wait_for_pot_luck(tab)
   expect not is_asking(tab) and chosen(tab) == "Pot luck against Spooner"
+}
+
+test "Keep playing or Escape calls off a pot luck that's cooking" {
+  set_time_limit(120s)
+  tab = monday_in_progress()
+  press_pot_luck(tab)
+  tab.click("Leave")
+  choose_by_label(tab, each("Tuesday", "Pot luck", "Play a friend"))
+  expect tab.count(css("[aria-busy='true']")) == 1
+  if each(true, false) { tab.click("Keep playing") } else { tab.press("escape") }
+  expect tab.count(css("[aria-busy='true']")) == 0
+  wait(30s)
+  expect chosen(tab) == "Mon against Spooner" and score(tab) == one_swap_in
+}
+
+test "leaving for the other opponent doesn't call off a pot luck" {
+  set_time_limit(120s)
+  tab = monday_in_progress()
+  press_pot_luck(tab)
+  tab.click("Leave")
+  choose_option(tab, "Play a friend")
+  tab.click("Leave")
+  wait_for_pot_luck(tab)
+  expect chosen(tab) == "Pot luck against Red"
 }
 
 test "the question works by keyboard, and gives the focus back" {
