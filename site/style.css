@@ -33,8 +33,9 @@ body { background: var(--wall) }
 .open-1 { --loop: #ff9a62 }
 .open-2 { --loop: #f4f08a }
 .shut-0 { --loop: #8fdcc8 }
-.shut-1 { --loop: #9ccbff }
-.shut-2 { --loop: #cdb8ff }
+.shut-1 { --loop: #cdb8ff }
+.shut-2 { --loop: #7dbcff }
+.shut-3 { --loop: #94d86a }
 
 .by-you { --waiter: var(--you) }
 .by-rival { --waiter: var(--rival) }

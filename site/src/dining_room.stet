@@ -1,6 +1,7 @@
 // Draws the board: a plate for each word, the sounds on top, and the arrows between them.
 import ./arrows
 import ./floor_plan { FloorPlan, Plate, plate_height, text_width }
+import ./loop_colors { shut_color }
 import ./menu { Menu }
 import ./play { Target }
 import ./scenery
@@ -70,9 +71,7 @@ fn is_window_upright() -> Bool {
 // Gives the class that colors this word's loop.
 pub fn loop_color(now: Service, word: Int) -> HtmlName {
   if now.open_loops().find_where(words => words.has(word)) is some(nth) { return "open-{nth % 3}" }
-  table = now.room.table_of[word]
-  here = now.board.loops().filter(words => words.all(other => now.room.table_of[other] == table))
-  "shut-{(table + (here.find_where(words => words.has(word)) else 0)) % 3}"
+  if shut_color(now, word) is some(color) { "shut-{color}" } else { "no-loop" }
 }
 
 view WordPlate(now: Service, word: Int, plate: Plate) {

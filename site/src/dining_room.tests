@@ -46,6 +46,14 @@ test "a carpet joins each pair of neighbors, and no other tables" {
   expect joined == [[1, 2], [2, 3], [1, 4], [2, 5], [4, 5], [3, 6], [5, 6]]
 }
 
+test "on Monday, the shut loops at Tables One and Four differ in color, as other neighbors do" {
+  tab = open_tab("/")
+  expect tab.texts(css(".loops .shut-0")) == ["4 shut", "2 shut"]
+  expect tab.texts(css(".loops .shut-1")) == ["2 shut", "2 shut"]
+  expect tab.texts(css(".sound.shut-1")).sorted() == ["br", "ch", "g", "p"]
+  expect tab.count(css(".arrow.shut-0")) == 6 and tab.count(css(".arrow.shut-1")) == 4
+}
+
 test "a coin says what it's worth, and a loop's last pair shares one" {
   tab = open_tab("/")
   expect tab.texts(css(".coin")) == ["+1", "+1"]
