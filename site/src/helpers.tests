@@ -1,8 +1,10 @@
 import random
 import ./game { Game }
 import ./kitchen { Evening }
+import ./opponent { Opponent }
 import ./room { Room }
 import ./service { Service, Swap }
+import ./solver
 import ./week { Night }
 
 // Opens a service in which each table's words make one loop: 0 → 1 → 2 → 0, and so on.
@@ -46,3 +48,15 @@ pub fn game_of(start: Service, swaps: [(Int, Int)]) -> Game {
 }
 
 pub fn played(start: Service, swaps: [(Int, Int)]) -> Service { game_of(start, swaps).now() }
+
+// Plays to the end. Your swaps are random about half of the time, and so are a friend's.
+pub fn sloppy_game(start: Service, opponent: Opponent, seed: Int) -> Game {
+  var game = Game(start), rng = random.new(seed)
+  while solver.advise(game.now()) is some(advice) {
+    swaps = game.now().legal_swaps()
+    is_random = opponent.people().has(game.now().turn) and rng.below(2) == 0
+    expect game.play(if is_random { swaps[rng.below(swaps.size)] } else { advice.swap })
+  }
+
+  game
+}

@@ -1,7 +1,7 @@
 // A second version of the game, which shares none of its rules' code and is quick enough to search
 // a real room. It has no words: a loop is just the tables that it passes, and a swap cuts or
 // splices.
-import ./service { Service }
+import ./service { Service, Waiter }
 
 // `is_fresh` marks the two words that can't be swapped straight back.
 data Seat { table: Int, is_fresh: Bool = false }
@@ -18,6 +18,16 @@ pub fn Referee.new(columns: Int) -> Referee { Referee { columns } }
 pub fn Referee.confirms(edit self, now: Service, margin: Int) -> Bool {
   position = position_of(now)
   @can_gain(position, margin) and not @can_gain(position, margin + 1)
+}
+
+// The final margin for this waiter, if both play their best.
+pub fn Referee.outlook(edit self, now: Service, waiter: Waiter) -> Int {
+  position = position_of(now)
+  var gain = 0
+  while not @can_gain(position, gain) { gain -= 1 }
+  while @can_gain(position, gain + 1) { gain += 1 }
+  so_far = now.tips(waiter) - now.tips(waiter.other())
+  if now.turn == waiter { so_far + gain } else { so_far - gain }
 }
 
 fn Referee.can_gain(edit self, position: Position, margin: Int) -> Bool {
