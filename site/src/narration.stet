@@ -1,6 +1,9 @@
-// Puts swaps, and the reasons for refusing them, into words.
+// Puts swaps, the reasons for refusing them, and the review of a game into words.
+import ./game { Game }
 import ./menu { Menu }
-import ./service { Refusal, Service, Swap }
+import ./opponent { Opponent, waiter_name }
+import ./review { Review, Slip }
+import ./service { Refusal, Service, Swap, Waiter }
 import ./solver { Advice }
 import ./wording
 
@@ -85,4 +88,45 @@ pub fn why_stuck(now: Service, word: Int) -> Text? {
   if now.board.is_restored(word) { return excuse(:restored_word) }
   if now.has_tip_showing() { return excuse(:join_with_tip_showing) }
   "That table's neighbors have all been served, so there's nobody left to swap with."
+}
+
+// Gives the first waiter's opening outlook, and what each person's slips cost.
+pub fn summary(opponent: Opponent, review: Review) -> Text {
+  tallies = opponent.people().map(waiter => tally(opponent, review, waiter))
+  "With best play {best_result(opponent, review.opening)}. {tallies.join(" ")}"
+}
+
+fn best_result(opponent: Opponent, margin: Int) -> Text {
+  if margin == 0 { return "it's a draw" }
+  subject = match (opponent, margin > 0) {
+    (:spooner, true) => "you win"
+    (:spooner, false) => "you lose"
+    (:friend, true) => "Blue wins"
+    (:friend, false) => "Blue loses"
+  }
+
+  "{subject} by {margin.abs()}"
+}
+
+fn tally(opponent: Opponent, review: Review, waiter: Waiter) -> Text {
+  name = waiter_name(opponent, waiter)
+  count = review.slips.count(slip => slip.maker == waiter)
+  if count == 0 { return "{name} made no slips." }
+  whose = if opponent == :spooner { "Your" } else { "{name}'s" }
+  "{whose} {count.with_noun("slip", "slips")} cost {review.cost_to(waiter)}."
+}
+
+// All four words read as they did just before the slip.
+pub fn slip(menu: Menu, opponent: Opponent, game: Game, made: Slip) -> Text {
+  (before, number) = (game.moments[made.moment], made.moment + 1)
+  swap = game.moments[number].last_swap else panic("a moment has no swap")
+  name = if (opponent, made.maker) is (:spooner, :you) {
+    "you"
+  } else {
+    waiter_name(opponent, made.maker)
+  }
+
+  "On swap {number} {name} swapped {both_words(menu, before, swap)}, "
+    + "and went from {wording.outlook(made.before)} to {wording.outlook(made.after)}. "
+    + "Better was {both_words(menu, before, made.better.swap)}."
 }

@@ -1,4 +1,5 @@
-import ./helpers { Deal, played, quiet_room, wandered }
+import ./helpers { Deal, played, quiet_room, sloppy_game, wandered }
+import ./review { go_over }
 import ./week { Night }
 
 // The tables have words 0 1, then 2 3 4, and then 5 6.
@@ -43,5 +44,47 @@ test "the reason that a word can't be picked is true" (deal: Deal, picks: List<u
     } else {
       expect reason.starts_with("That table's neighbors have all been served")
     }
+  }
+}
+
+fn summary_of(opponent: Opponent, opening: Int, costs: [(Waiter, Int)]) -> Text {
+  better = Advice { swap: Swap { a: 0, b: 2 }, value: 0 }
+  slips = costs.map(((maker, cost)) => Slip { moment: 0, maker, before: cost, after: 0, better })
+  summary(opponent, Review { opening, slips })
+}
+
+expect summary_of(:spooner, 4, []) == "With best play you win by 4. You made no slips."
+expect summary_of(:spooner, 0, [(:you, 8)]) == "With best play it's a draw. Your 1 slip cost 8."
+
+expect summary_of(:spooner, -1, [(:you, 2), (:you, 3)])
+  == "With best play you lose by 1. Your 2 slips cost 5."
+
+expect summary_of(:friend, 1, [(:rival, 2), (:you, 1), (:rival, 4)])
+  == "With best play Blue wins by 1. Blue's 1 slip cost 1. Red's 2 slips cost 6."
+
+expect summary_of(:friend, -2, [])
+  == "With best play Blue loses by 2. Blue made no slips. Red made no slips."
+
+test "each word that a slip quotes was on a plate then, and its numbers are the slip's" {
+  set_time_limit(120s)
+  evening = each(Night.all).evening()
+  game = sloppy_game(evening.start, :friend, 3)
+  slips = go_over(game).slips
+  expect not slips.is_empty()
+  for made in slips {
+    (before, after) = (game.moments[made.moment], game.moments[made.moment + 1])
+    words = evening.menu.words
+    plates =
+      List.filled_by(words.size, at => words[before.board.sounds[at]].sound + words[at].ending)
+    said = slip(evening.menu, :friend, game, made).replace("“", "|").replace("”", "|")
+    pieces = said.split('|').list()
+    named = [1, 3, 5, 7].map(at => plates.find(pieces[at]) else panic("no plate had {pieces[at]}"))
+    expect before.after(Swap { a: named[0], b: named[1] }) == after
+    expect Swap { a: named[2], b: named[3] } == made.better.swap
+
+    name = if before.turn == :you { "Blue" } else { "Red" }
+    expect pieces[0] == "On swap {evening.start.swaps_left - after.swaps_left} {name} swapped "
+    (was, became) = (wording.outlook(made.before), wording.outlook(made.after))
+    expect pieces[4] == ", and went from {was} to {became}. Better was "
   }
 }

@@ -28,8 +28,14 @@ pub fn the_loops(all: [List<Int>]) -> Text {
   if all is [words] { "the loop of {words.size}" } else { "the {loops(all)}" }
 }
 
+pub fn outlook(margin: Int) -> Text {
+  if margin == 0 { return "a draw" }
+  if margin > 0 { "a win by {margin}" } else { "a loss by {-margin}" }
+}
+
 expect [0, 1, 2].map(tips) == ["no tips", "1 tip", "2 tips"]
 expect loops([[4, 5, 6]]) == "a loop of 3"
 expect loops([[0, 1], [2, 3], [4, 5, 6]]) == "loops of 2, 2 and 3"
 expect the_loops([[4, 5, 6]]) == "the loop of 3"
 expect the_loops([[0, 1], [4, 5, 6]]) == "the loops of 2 and 3"
+expect [2, 0, -1].map(outlook) == ["a win by 2", "a draw", "a loss by 1"]
