@@ -18,6 +18,9 @@ h1 small { font-size: 0.62em; font-style: italic; font-weight: normal }
 main { display: grid; grid-template-columns: minmax(0, 1fr) 22rem; gap: 1.2rem }
 .floor-side, .desk { display: flex; flex-direction: column; gap: 0.6rem }
 
+/* A review can make the desk taller than the window, and the room stays in sight beside it. */
+.floor-side { position: sticky; top: 0.7rem; align-self: start }
+
 .actions { display: flex; gap: 0.5rem }
 .actions button { flex: auto; padding-inline: 0.4rem }
 

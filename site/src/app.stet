@@ -8,6 +8,7 @@ import ./help { HelpButton }
 import ./order_pad { OrderPad, Sacrifices }
 import ./play
 import ./prompt { Prompt }
+import ./review_card { ReviewCard }
 import ./scoreboard { LoopList, Scoreboard }
 
 // Nothing changes the evening or the opponent without first seeing whether the game may be left.
@@ -38,6 +39,7 @@ view Page() {
         </div>
         <Actions/>
         <EveningCard/>
+        <ReviewCard/>
         <Sacrifices/>
         <OrderPad/>
       </div>

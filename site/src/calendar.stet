@@ -60,4 +60,7 @@ view Result() {
   } else {
     <button class="primary" on.click={play.choose(:evening(none))}>"Deal a pot luck"</button>
   }
+  if not play.is_review_open {
+    <button on.click={play.open_review()}>"Go over the game"</button>
+  }
 }

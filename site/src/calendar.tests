@@ -1,25 +1,10 @@
-import test_tabs { BrowserTab, becomes_true, css, open_tab, wait }
+import test_tabs { becomes_true, css, open_tab, wait }
 import ./page_helpers {
-  choose_option, is_asking, loops, press_pot_luck, prompt, restore, score, swap, wait_for_spooner,
-  win_monday,
+  choose_option, follow_the_hints, is_asking, loops, press_pot_luck, prompt, restore, score, swap,
+  wait_for_spooner, win_monday,
 }
 
 with test_tabs
-
-fn follow_the_hints(tab: BrowserTab) {
-  while tab.count(css(".result")) == 0 {
-    if tab.is_disabled("Hint") {
-      wait_for_spooner(tab)
-      continue
-    }
-
-    tab.click("Hint")
-    expect becomes_true(30s, () => prompt(tab).starts_with("Try"))
-    pieces = prompt(tab).replace("“", "|").replace("”", "|")
-    words = pieces.split('|').list()
-    swap(tab, words[1], words[3])
-  }
-}
 
 test "an unaided win earns a star, and the page reopens at the next night" {
   tab = open_tab("/")

@@ -35,6 +35,16 @@ li { margin: 0; border-bottom: 1px solid #e6dabd }
 .line small { display: block }
 .line small, .count { color: var(--faded-ink) }
 
+/* In a review the pad has room for every line, so that no cost is scrolled out of sight. */
+.order-pad.reviewed { flex: 1 0 auto; max-height: none }
+.line .cost {
+  padding: 0.05rem 0.45rem;
+  border-radius: 1rem;
+  background: var(--ink);
+  color: var(--paper);
+  font-size: 0.85em;
+}
+
 .sacrifices {
   flex: none;
   max-height: 13rem;

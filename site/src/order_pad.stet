@@ -5,7 +5,7 @@ import ./play
 import ./sacrifice
 
 pub view OrderPad() {
-  <section class="order-pad" aria-label="Order pad">
+  <section class="order-pad" class.reviewed={play.review is not none} aria-label="Order pad">
     <h2>"Order pad"</h2>
     if play.game.swaps_made() == 0 {
       <p>"Each swap is written here. Press one to see the room as it was."</p>
@@ -28,6 +28,7 @@ view SwapLine(number: Int) {
         <b>{waiter_name(play.opponent, before.turn)}</b>
         " made {narration.both_words(play.evening.menu, after, swap)}"
         <small>{narration.effect(before, swap, after)}</small>
+        if play.review?.slip_on(number) is some(slip) { <b class="cost">"Cost {slip.cost()}"</b> }
       </span>
       if before.tips_for(swap) > 0 { <b class="earned">"+{before.tips_for(swap)}"</b> }
     </LookBack>

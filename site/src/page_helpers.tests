@@ -19,6 +19,14 @@ pub fn choose_option(tab: BrowserTab, option: Str) {
 
 pub fn press_pot_luck(tab: BrowserTab) { tab.click(css("button", text: "Pot luck")) }
 
+pub fn choose_by_label(tab: BrowserTab, label: Str) {
+  match label {
+    "Pot luck" => press_pot_luck(tab)
+    "Play a friend" | "Play Spooner" => choose_option(tab, label)
+    else => tab.click(label)
+  }
+}
+
 pub fn is_asking(tab: BrowserTab) -> Bool { tab.is_visible("Leave this game?") }
 
 pub fn prompt(tab: BrowserTab) -> Text { tab.texts(css(".prompt")).join("") }
@@ -45,4 +53,42 @@ pub fn win_monday(tab: BrowserTab) {
   restore(tab, "pork chops")
   swap(tab, "bame", "gead")
   wait_for_spooner(tab)
+}
+
+pub fn follow_the_hints(tab: BrowserTab) {
+  while tab.count(css(".result")) == 0 {
+    if tab.is_disabled("Hint") {
+      wait_for_spooner(tab)
+      continue
+    }
+
+    tab.click("Hint")
+    expect becomes_true(30s, () => prompt(tab).starts_with("Try"))
+    pieces = prompt(tab).replace("“", "|").replace("”", "|")
+    words = pieces.split('|').list()
+    swap(tab, words[1], words[3])
+  }
+}
+
+// Plays each step in turn. A step is "restore WORD…", two words to swap, or "wait" for Spooner.
+pub fn play_out(tab: BrowserTab, steps: [Str]) {
+  for step in steps {
+    match step.cut(' ') {
+      ("wait", none) => wait_for_spooner(tab)
+      ("restore", some(words)) => restore(tab, words)
+      (first, second) => swap(tab, first, second else panic("a swap needs two words"))
+    }
+  }
+}
+
+pub fn summary(tab: BrowserTab) -> Text { tab.texts(css(".summary")).join("") }
+
+pub fn wait_for_review(tab: BrowserTab) {
+  expect summary(tab) == "Working it out…"
+  expect becomes_true(30s, () => summary(tab).starts_with("With best play"))
+}
+
+pub fn go_over_the_game(tab: BrowserTab) {
+  tab.click("Go over the game")
+  wait_for_review(tab)
 }

@@ -7,6 +7,7 @@ import ./kitchen
 import ./narration
 import ./opponent { Opponent }
 import ./progress
+import ./review { Review, go_over }
 import ./service { Service, Swap, is_legal }
 import ./solver { Advice }
 import ./week { Night }
@@ -32,6 +33,10 @@ pub var complaint: Text? = none
 
 // This is the moment that's on show, while someone is looking back.
 pub var looking_at: Int? = none
+
+// This is the review of the game on the screen, once it has been asked for and worked out.
+pub var review: Review? = none
+pub live is_review_open = open_review.running or @review is not none
 
 pub live now = @game.now()
 pub live shown = @game.moments[@looking_at else @game.swaps_made()]
@@ -113,13 +118,26 @@ pub fn look_at(moment: Int?) {
 pub fn take_back() {
   if @game.last_swap_by(@opponent.people()) is some(moment) { @game.rewind(moment) }
   @had_help = true
+  close_review()
   forget_position()
 }
 
 pub fn start_over() {
   @game = Game(@evening.start)
   @had_help = false
+  close_review()
   forget_position()
+}
+
+pub action open_review() {
+  skip if running
+
+  @review = await think_back(@game)
+}
+
+fn close_review() {
+  open_review.stop()
+  @review = none
 }
 
 // The night is none for pot luck, which is always a new room.
@@ -198,6 +216,10 @@ task spooner_serves {
 // The search runs in a worker so that the page stays lively, or here if a worker can't be had.
 fn think(take position: Service) -> Advice? {
   await worker.run(() => solver.advise(position)) else solver.advise(position)
+}
+
+fn think_back(take played: Game) -> Review {
+  await worker.run(() => go_over(played)) else go_over(played)
 }
 
 fn cook_pot_luck() -> kitchen.Evening {

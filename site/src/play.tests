@@ -1,6 +1,7 @@
 import test_tabs { BrowserTab, becomes_true, css, open_blank_tab, open_tab, wait }
 import ./page_helpers {
-  choose_option, is_asking, open_the_pork_chops, plate, press_pot_luck, restore, score, win_monday,
+  choose_by_label, choose_option, is_asking, open_the_pork_chops, plate, press_pot_luck, restore,
+  score, win_monday,
 }
 
 with test_tabs
@@ -11,14 +12,6 @@ fn monday_in_progress() -> BrowserTab {
   tab = open_tab("/")
   restore(tab, "deep")
   tab
-}
-
-fn choose_by_label(tab: BrowserTab, label: Str) {
-  match label {
-    "Pot luck" => press_pot_luck(tab)
-    "Play a friend" | "Play Spooner" => choose_option(tab, label)
-    else => tab.click(label)
-  }
 }
 
 // Names the evening and the red waiter.

@@ -20,6 +20,11 @@ pub fn Slip.is_turning_point(self) -> Bool {
   @before >= 0 and @after <= 0
 }
 
+// Swaps are numbered from 1, as on the order pad.
+pub fn Review.slip_on(self, number: Int) -> Slip? {
+  @slips.first_where(slip => slip.moment + 1 == number)
+}
+
 pub fn Review.cost_to(self, waiter: Waiter) -> Int {
   claim result == total_drop(@slips, waiter)
 

@@ -1,0 +1,167 @@
+import test_tabs { BrowserTab, becomes_true, css, open_tab, wait }
+import ./page_helpers {
+  choose_by_label, choose_option, follow_the_hints, go_over_the_game, open_the_pork_chops, play_out,
+  summary, wait_for_spooner,
+}
+
+with test_tabs
+
+fn slips(tab: BrowserTab) -> List<Text> { tab.texts(css(".slip p")) }
+
+// Gives the number of each line on the order pad that shows a cost, with that cost.
+fn costs(tab: BrowserTab) -> List<Text> {
+  numbers = tab.texts(css(".line:has(.cost) .count"))
+  amounts = tab.texts(css(".cost"))
+  List.filled_by(amounts.size, at => "{numbers[at]}: {amounts[at]}")
+}
+
+fn has_no_review(tab: BrowserTab) -> Bool { tab.count(css(".review, .cost")) == 0 }
+
+fn lose_monday_in_two_slips(tab: BrowserTab) {
+  play_out(tab, [
+    "restore crab dressed",
+    "snalamari dow",
+    "luttered gead",
+    "wait",
+    "bruttered bead",
+    "grame pops",
+    "wait",
+  ])
+}
+
+fn lose_tuesday(tab: BrowserTab) {
+  tab.click("Tuesday")
+  play_out(tab, ["peep chork", "cied frops", "dalamari cops", "cheep dops", "rame hoked", "wait"])
+  expect tab.is_visible("Spooner wins, 7 to 5")
+}
+
+test "a lost game's slips are listed in order, and their costs go on the order pad" {
+  set_time_limit(120s)
+  tab = open_tab("/")
+  lose_monday_in_two_slips(tab)
+  expect tab.is_visible("Spooner wins, 6 to 5") and has_no_review(tab)
+  go_over_the_game(tab)
+  expect summary(tab) == "With best play you win by 4. Your 2 slips cost 5."
+  expect slips(tab) == [
+    "On swap 3 you swapped “snalamari” and “dow”, and went from a win by 4 to a win by 2. "
+      + "Better was “freep” and “dow”.",
+    "On swap 4 you swapped “luttered” and “gead”, and went from a win by 2 to a loss by 1. "
+      + "Better was “chork” and “sango”.",
+    "Turning point.",
+  ]
+  expect costs(tab) == ["3: Cost 2", "4: Cost 3"]
+}
+
+test "a review isn't offered until service ends, and leaves a star alone" {
+  set_time_limit(120s)
+  tab = open_tab("/")
+  expect not tab.is_visible("Go over the game")
+  open_the_pork_chops(tab)
+  play_out(tab, ["wait", "restore pork chops", "bame gead"])
+  expect not tab.is_visible("Go over the game")
+  wait_for_spooner(tab)
+  expect tab.is_visible("You win, 10 to 6") and tab.is_visible("Monday, starred")
+  go_over_the_game(tab)
+  expect summary(tab) == "With best play you win by 4. You made no slips."
+  expect slips(tab).is_empty() and costs(tab).is_empty() and tab.is_visible("Monday, starred")
+  tab.click("Take back")
+  expect has_no_review(tab) and not tab.is_visible("Go over the game")
+}
+
+test "slipping to a draw, and from one, are both turning points" {
+  set_time_limit(120s)
+  tab = open_tab("/")
+  play_out(tab, [
+    "restore crab dressed",
+    "cied dow",
+    "wait",
+    "pops chango",
+    "sork morbet",
+    "mork pango",
+    "flilled gead",
+    "wait",
+  ])
+  expect tab.is_visible("Spooner wins, 8 to 6")
+  go_over_the_game(tab)
+  expect summary(tab) == "With best play you win by 4. Your 2 slips cost 6."
+  expect slips(tab) == [
+    "On swap 3 you swapped “cied” and “dow”, and went from a win by 4 to a draw. "
+      + "Better was “freep” and “dow”.",
+    "Turning point.",
+    "On swap 9 you swapped “flilled” and “gead”, and went from a draw to a loss by 2. "
+      + "Better was “brarlic” and “freep”.",
+    "Turning point.",
+  ]
+}
+
+test "passing up a tip is no slip if it keeps the outlook" {
+  set_time_limit(120s)
+  tab = open_tab("/")
+  play_out(tab, [
+    "cralamari dow", "wait", "pops morbet", "wait", "frarlic cied", "gead breep", "carlic dalamari",
+    "darlic geep",
+  ])
+  expect tab.is_visible("You win, 5 to 4")
+  go_over_the_game(tab)
+  expect slips(tab) == [
+    "On swap 1 you swapped “cralamari” and “dow”, and went from a win by 4 to a win by 1. "
+      + "Better was “freep” and “dow”.",
+  ]
+  expect costs(tab) == ["1: Cost 3"]
+}
+
+test "with a friend, each waiter's slips go by name, and from their own side" {
+  set_time_limit(120s)
+  tab = open_tab("/")
+  choose_option(tab, "Play a friend")
+  open_the_pork_chops(tab)
+  play_out(tab, [
+    "sork morbet",
+    "pops chango",
+    "mork pango",
+    "bame gead",
+    "restore garlic buttered lobster grilled flame",
+  ])
+  expect tab.is_visible("Blue wins, 12 to 4")
+  go_over_the_game(tab)
+  expect summary(tab) == "With best play Blue wins by 4. Blue made no slips. Red's 1 slip cost 4."
+  expect slips(tab) == [
+    "On swap 7 Red swapped “sork” and “morbet”, and went from a loss by 4 to a loss by 8. "
+      + "Better was “pops” and “morbet”.",
+  ]
+  expect costs(tab) == ["7: Cost 4"]
+}
+
+test "a review that's overtaken by Start over never shows" {
+  set_time_limit(120s)
+  tab = open_tab("/")
+  tab.click("Friday")
+  play_out(tab, ["chork bicy", "wait", "sork pesame", "neef sloney"])
+  follow_the_hints(tab)
+  tab.click("Go over the game")
+  expect summary(tab) == "Working it out…"
+  tab.click("Start over")
+  expect has_no_review(tab)
+  wait(30s)
+  expect has_no_review(tab)
+}
+
+test "a review goes with its game, whether or not it's ready" {
+  set_time_limit(4m)
+  (leave, is_ready) =
+    each(("Take back", false), ("Monday", false), ("Play a friend", true), ("Pot luck", true))
+  tab = open_tab("/")
+  lose_tuesday(tab)
+  if is_ready { go_over_the_game(tab) } else { tab.click("Go over the game") }
+
+  // None of these changes the game.
+  tab.click("Tuesday")
+  choose_option(tab, "Play Spooner")
+  tab.press("escape")
+  expect not has_no_review(tab)
+
+  choose_by_label(tab, leave)
+  expect becomes_true(30s, () => tab.count(css(".result")) == 0) and has_no_review(tab)
+  wait(30s)
+  expect has_no_review(tab)
+}
