@@ -3,6 +3,7 @@ import ./narration
 import ./opponent { waiter_name }
 import ./play
 import ./sacrifice
+import ./solver { Advice }
 
 pub view OrderPad() {
   <section class="order-pad" class.reviewed={play.review is not none} aria-label="Order pad">
@@ -55,13 +56,13 @@ pub view Sacrifices() {
 }
 
 // This button shows the room as it was at some moment, and a second press comes back.
-view LookBack(moment: Int, children: view(), ...button) {
-  live is_shown = play.looking_at == moment
+pub view LookBack(moment: Int, better: Advice? = none, children: view(), ...button) {
+  live is_shown = play.looking_at == moment and play.hint == better
 
   <button
     aria-pressed={@is_shown}
     on.click={
-      play.look_at(if @is_shown { none } else { moment })
+      if @is_shown { play.look_at(none) } else { play.look_at(moment, better: better) }
 
       // On a phone, the room is a long way above this button.
       Window.scroll_into_view("prompt")

@@ -109,14 +109,21 @@ fn forget_position() {
   @looking_at = none
 }
 
-pub fn look_at(moment: Int?) {
+// A better swap's words are marked as a hint's are, but that doesn't count as help.
+pub fn look_at(moment: Int?, better: Advice? = none) {
   forget_position()
   @looking_at = moment
+  @hint = better
 }
 
 // Undoes the last swap that a person made, and any of Spooner's since.
 pub fn take_back() {
-  if @game.last_swap_by(@opponent.people()) is some(moment) { @game.rewind(moment) }
+  if @game.last_swap_by(@opponent.people()) is some(moment) { play_from(moment) }
+}
+
+// Undoes every swap since this moment, and rules out a star.
+pub fn play_from(moment: Int) {
+  @game.rewind(moment)
   @had_help = true
   close_review()
   forget_position()

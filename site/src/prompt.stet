@@ -10,10 +10,15 @@ pub view Prompt() {
     id="prompt"
     class="prompt"
     role="status"
+    tabindex="-1"
     class.complaint={@preview is none and play.complaint is not none}
   >
     if play.looking_at is some(moment) {
-      "This is the room after swap {moment}. "
+      if moment == 0 {
+        "This is the room before the first swap. "
+      } else {
+        "This is the room after swap {moment}. "
+      }
       <button class="small primary" on.click={play.look_at(none)}>"Back to the game"</button>
     } else {
       {@preview else play.complaint else next_step()}

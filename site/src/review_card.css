@@ -6,4 +6,5 @@ p { margin: 0.2rem 0 0; line-height: 1.35 }
 
 ol { margin: 0; padding: 0; list-style: none }
 .slip { margin: 0.6rem 0 0; padding-top: 0.4rem; border-top: 1px solid var(--accent) }
+.row { margin-top: 0.4rem }
 .turning-point { color: var(--gold); font-weight: 600 }

@@ -1,5 +1,6 @@
 // The review of a finished game: how it could have gone, and each slip.
 import ./narration
+import ./order_pad { LookBack }
 import ./play
 import ./review { Slip }
 
@@ -28,5 +29,21 @@ view SlipItem(slip: Slip) {
   <li class="slip">
     <p>{narration.slip(play.evening.menu, play.opponent, play.game, slip)}</p>
     if slip.is_turning_point() { <p class="turning-point">"Turning point."</p> }
+    <div class="row">
+      <LookBack moment={slip.moment} better={slip.better} class="small">
+        "Show the better swap"
+      </LookBack>
+      <button
+        class="small"
+        on.click={
+          play.play_from(slip.moment)
+
+          // This button goes with the review, and the next swap is made in the room.
+          Window.focus("prompt")
+        }
+      >
+        "Play from here"
+      </button>
+    </div>
   </li>
 }

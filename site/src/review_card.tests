@@ -1,7 +1,7 @@
-import test_tabs { BrowserTab, becomes_true, css, open_tab, wait }
+import test_tabs { BrowserTab, becomes_true, css, open_blank_tab, open_tab, wait }
 import ./page_helpers {
-  choose_by_label, choose_option, follow_the_hints, go_over_the_game, open_the_pork_chops, play_out,
-  summary, wait_for_spooner,
+  is_asking, prompt, score, swap, wait_for_review, choose_by_label, choose_option, follow_the_hints,
+  go_over_the_game, open_the_pork_chops, play_out, summary, wait_for_spooner,
 }
 
 with test_tabs
@@ -14,6 +14,8 @@ fn costs(tab: BrowserTab) -> List<Text> {
   amounts = tab.texts(css(".cost"))
   List.filled_by(amounts.size, at => "{numbers[at]}: {amounts[at]}")
 }
+
+fn marked(tab: BrowserTab) -> List<Text> { tab.texts(css(".hinted .ending")) }
 
 fn has_no_review(tab: BrowserTab) -> Bool { tab.count(css(".review, .cost")) == 0 }
 
@@ -108,6 +110,15 @@ test "passing up a tip is no slip if it keeps the outlook" {
       + "Better was “freep” and “dow”.",
   ]
   expect costs(tab) == ["1: Cost 3"]
+
+  end = score(tab)
+  tab.click("Show the better swap")
+  expect prompt(tab) == "This is the room before the first swap. Back to the game"
+  expect score(tab) == "0 tips, 0 tips, 18 swaps left" and marked(tab) == ["eep", "ow"]
+  expect tab.is_visible("freep, Table Five") and tab.is_visible("dow, Table Six")
+  tab.click("Back to the game")
+  expect score(tab) == end and marked(tab).is_empty() and costs(tab) == ["1: Cost 3"]
+  expect tab.is_visible("Monday, starred")
 }
 
 test "with a friend, each waiter's slips go by name, and from their own side" {
@@ -130,6 +141,11 @@ test "with a friend, each waiter's slips go by name, and from their own side" {
       + "Better was “pops” and “morbet”.",
   ]
   expect costs(tab) == ["7: Cost 4"]
+
+  tab.click("Play from here")
+  expect prompt(tab).starts_with("Red's turn.") and score(tab) == "6 tips, 0 tips, 12 swaps left"
+  swap(tab, "sork", "chango")
+  expect prompt(tab) == "Those two were just swapped, and can't be swapped straight back."
 }
 
 test "a review that's overtaken by Start over never shows" {
@@ -164,4 +180,100 @@ test "a review goes with its game, whether or not it's ready" {
   expect becomes_true(30s, () => tab.count(css(".result")) == 0) and has_no_review(tab)
   wait(30s)
   expect has_no_review(tab)
+}
+
+test "playing on from a slip puts the game back in progress, and a win then earns no star" {
+  set_time_limit(120s)
+  tab = open_tab("/")
+  lose_tuesday(tab)
+  go_over_the_game(tab)
+  expect summary(tab) == "With best play you win by 6. Your 1 slip cost 8."
+  expect slips(tab) == [
+    "On swap 2 you swapped “cied” and “frops”, and went from a win by 6 to a loss by 2. "
+      + "Better was “dalamari” and “frops”.",
+    "Turning point.",
+  ]
+
+  tab.click("Play from here")
+  expect has_no_review(tab)
+    and tab.count(css(".line")) == 1
+    and tab.count(css(".on-duty.by-you")) == 1
+  expect score(tab) == "1 tip, 0 tips, 13 swaps left"
+  tab.click("Monday")
+  expect is_asking(tab)
+  tab.click("Keep playing")
+  play_out(tab, [
+    "dalamari frops", "wait", "ried gloast", "glied sazed", "sied malmon", "mied flaple",
+    "fralamari came", "flied frame",
+  ])
+  expect tab.is_visible("You win, 8 to 2") and tab.is_visible("Tuesday, won")
+  expect has_no_review(tab)
+  go_over_the_game(tab)
+  expect summary(tab) == "With best play you win by 6. You made no slips."
+}
+
+test "the better swap is marked only on its own look back, and Play from here drops what came later" {
+  set_time_limit(120s)
+  tab = open_tab("/")
+  lose_monday_in_two_slips(tab)
+  go_over_the_game(tab)
+  (line, better) =
+    (css(".order-pad li:nth-child(3) button"), css(".slip:last-child [aria-pressed]"))
+
+  // These two show the same moment.
+  tab.click(line)
+  tab.click(better)
+  expect prompt(tab).starts_with("This is the room after swap 3.")
+    and marked(tab) == ["ork", "ango"]
+  tab.click(line)
+  expect prompt(tab).starts_with("This is the room after swap 3.") and marked(tab).is_empty()
+  tab.click(better)
+  room = tab.texts(css(".dining-room text"))
+
+  expect tab.count(css("blockquote")) == 1
+  tab.click(css(".slip:last-child button", text: "Play from here"))
+  expect tab.texts(css(".dining-room text")) == room
+    and score(tab) == "3 tips, 0 tips, 15 swaps left"
+  expect marked(tab).is_empty()
+    and tab.count(css("blockquote")) == 0
+    and not tab.is_disabled("Hint")
+}
+
+test "a review works by keyboard" {
+  set_time_limit(120s)
+  tab = open_tab("/")
+  lose_tuesday(tab)
+  tab.press_in("Go over the game", "enter")
+  wait_for_review(tab)
+  expect tab.is_focused(css(".review"))
+  tab.press("tab")
+  tab.press("enter")
+  expect tab.is_focused("Show the better swap") and marked(tab).size == 2
+  tab.press("escape")
+  expect marked(tab).is_empty()
+  tab.press("tab")
+  tab.press("enter")
+  expect score(tab) == "1 tip, 0 tips, 13 swaps left" and tab.is_focused(css(".prompt"))
+}
+
+test "on a phone a review fits, and each of its buttons brings the room into sight" {
+  set_time_limit(120s)
+  tab = open_blank_tab()
+  tab.add_touch_screen()
+  tab.visit("/")
+  tab.resize(320, 568)
+  wait(1s)
+  lose_tuesday(tab)
+  tab.tap("Go over the game")
+  wait_for_review(tab)
+  expect not tab.overflows_horizontally(css("html"))
+  for button in ["Show the better swap", "Play from here"] {
+    tab.focus(button)
+    expect tab.bounding_box(css(".prompt")).y < 0.0
+    tab.tap(button)
+    wait(1s)
+    expect -1.0 < tab.bounding_box(css(".prompt")).y < 300.0
+  }
+
+  expect score(tab) == "1 tip, 0 tips, 13 swaps left"
 }
