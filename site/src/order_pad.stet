@@ -43,7 +43,9 @@ pub view Sacrifices() {
     <section class="sacrifices" aria-label="Spooner explains" follow={@found.size}>
       <h2>"Spooner explains"</h2>
       for made in @found key made.gift.start {
-        <blockquote>{made.explanation()}</blockquote>
+        <blockquote>
+          {made.explanation(saved: play.review?.savings.get(made.gift.start))}
+        </blockquote>
         <div class="row">
           <LookBack moment={made.gift.start} class="small">
             if made.deed is :shut_loop(_) { "Show the split" } else { "Show the gift" }

@@ -63,7 +63,15 @@ pub proof fn best_either_way(now: Service, swap: Swap) {
   require is_best(now, swap)
   claim is_best(now, Swap { a: swap.b, b: swap.a })
 
-  mirror = Swap { a: swap.b, b: swap.a }
+  worth_either_way(now, swap)
+}
+
+pub proof fn worth_either_way(now: Service, swap: Swap) {
+  require is_legal(now, swap)
+
+  spec mirror = Swap { a: swap.b, b: swap.a }
+  claim is_legal(now, mirror) and worth_of(now, mirror) == worth_of(now, swap)
+
   legal_either_way(now, swap)
   same = Names { of: range_list(0, now.board.size()) }
   alike_are_worth_the_same(outcome(now, swap), outcome(now, mirror), same, same)

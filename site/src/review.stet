@@ -1,11 +1,18 @@
 // Goes over a game with the solver, and finds where each waiter's outlook dropped.
 import ./game { Game, follows }
 import ./perfect_play { is_best, worth, worth_of }
-import ./service { Service, Waiter, is_legal, outcome }
+import ./renaming { worth_either_way }
+import ./service { Service, Swap, Waiter, is_legal, outcome }
 import ./solver { Advice }
 
-// `opening` is the first waiter's outlook before any swap.
-pub data Review { opening: Int, slips: List<Slip> }
+pub data Review {
+  // This is the first waiter's outlook before any swap.
+  opening: Int,
+  slips: List<Slip>,
+  // This has what taking a tip would have cost the rival, by the number of each swap that passed
+  // one up.
+  savings: Map<Int, Int> = Map(),
+}
 
 // The swap that was made at `moment` took its maker's outlook from `before` down to `after`.
 pub data Slip { moment: Int, maker: Waiter, before: Int, after: Int, better: Advice }
@@ -78,6 +85,8 @@ pub fn go_over(game: Game) -> Review {
       == end.tips(:you) - end.tips(:rival)
   }
 
+  claim are_savings(game, result.savings)
+
   var hint = solver.advise(game.moments[0])
   var review = Review { opening: margin(game.moments[0], hint, :you), slips: [] }
   for moment in 0..game.swaps_made() {
@@ -98,7 +107,7 @@ pub fn go_over(game: Game) -> Review {
     if slip_at(game, moment, better, hint) is some(slip) { review.slips.push(slip) }
   }
 
-  review
+  Review { ..review, savings: savings_in(game) }
 }
 
 // `better` and `next` are the solver's advice before and after the swap at this moment.
@@ -141,4 +150,83 @@ fn margin(now: Service, hint: Advice?, waiter: Waiter) -> Int {
 
   to_come = hint?.value else 0
   now.lead(waiter) + if now.turn == waiter { to_come } else { -to_come }
+}
+
+// There's a figure for each swap in which the rival passed up a tip, and for no other.
+spec fn are_savings(game: Game, savings: Map<Int, Int>) -> Bool {
+  are_all = every number in 1..game.moments.size {
+    savings.has(number) == passes_up_a_tip(game, number)
+  }
+
+  are_all and every number, saved in savings {
+    1 <= number < game.moments.size and is_cost_of_tip(game.moments[number - 1], saved)
+  }
+}
+
+spec fn passes_up_a_tip(game: Game, number: Int) -> Bool {
+  require 1 <= number < game.moments.size
+
+  before = game.moments[number - 1]
+  before.turn == :rival
+    and game.moments[number].turn == :you
+    and any swap: Swap { earns_a_tip(before, swap) }
+}
+
+spec fn earns_a_tip(now: Service, swap: Swap) -> Bool {
+  is_legal(now, swap) and now.tips_for(swap) > 0
+}
+
+// Some swap that earns a tip lowers its maker's outlook by this much, and none lowers it by less.
+spec fn is_cost_of_tip(now: Service, cost: Int) -> Bool {
+  left = worth(now) - cost
+  (any swap: Swap { earns_a_tip(now, swap) and worth_of(now, swap) == left }) and every swap: Swap {
+    if earns_a_tip(now, swap) { worth_of(now, swap) <= left }
+  }
+}
+
+fn savings_in(game: Game) -> Map<Int, Int> {
+  claim are_savings(game, result)
+
+  var savings = Map<Int, Int>()
+  for number in 1..game.moments.size {
+    invariant every earlier in 1..game.moments.size {
+      savings.has(earlier) == (earlier < number and passes_up_a_tip(game, earlier))
+    }
+
+    before = game.moments[number - 1]
+    is_handover = before.turn == :rival and game.moments[number].turn == :you
+    if is_handover and cost_of_tip(before) is some(cost) { savings[number] = cost }
+  }
+
+  savings
+}
+
+// Returns none if no swap would earn a tip.
+fn cost_of_tip(now: Service) -> Int? {
+  claim (result is not none) == any swap: Swap { earns_a_tip(now, swap) }
+  claim if result is some(cost) { is_cost_of_tip(now, cost) }
+
+  with_tips = now.legal_swaps().filter(swap => now.tips_for(swap) > 0)
+  values = with_tips.map(swap => value_of_taking(now, swap))
+
+  // legal_swaps has each swap just one way round.
+  prove every swap: Swap {
+    if earns_a_tip(now, swap) { values.has(worth_of(now, swap)) }
+  } by {
+    worth_either_way(now, swap)
+    prove with_tips.has(swap) or with_tips.has(Swap { a: swap.b, b: swap.a })
+    cases swap.a < swap.b
+  }
+
+  best_with_tip = try values.max()
+  advice = solver.advise(now) else panic("service ended with a tip to take")
+  advice.value - best_with_tip
+}
+
+fn value_of_taking(now: Service, swap: Swap) -> Int {
+  proved require earns_a_tip(now, swap)
+  claim result == worth_of(now, swap)
+
+  next = now.after(swap) else panic("a legal swap was refused")
+  now.tips_for(swap) + (solver.advise(next)?.value else 0)
 }

@@ -2,6 +2,7 @@ import ./helpers { game_of, quiet_room, sloppy_game }
 import ./kitchen
 import ./loop_game { Referee }
 import ./opponent { Opponent }
+import ./sacrifice
 import ./service { Swap }
 import ./week { Night }
 
@@ -39,7 +40,7 @@ fn referee_a_review(game: Game) {
     expected.push(Slip { moment, maker: now.turn, before, after, better })
   }
 
-  expect review == Review { opening: referee.outlook(game.moments[0], :you), slips: expected }
+  expect review.opening == referee.outlook(game.moments[0], :you) and review.slips == expected
   expect review.opening - review.cost_to(:you) + review.cost_to(:rival) == game.now().lead(:you)
 }
 
@@ -52,4 +53,36 @@ test "a review of a pot luck matches a second version of the game" {
   set_time_limit(120s)
   seed = each(0..4)
   referee_a_review(sloppy_game(kitchen.pot_luck(seed).start, each(Opponent.all), seed))
+}
+
+test "Spooner says what he saved just when he passed up a tip, and a second version agrees" {
+  set_time_limit(120s)
+  var deeds = List<sacrifice.Deed>()
+  for night in Night.all {
+    var referee = Referee(night.evening().start.room.columns)
+    for seed in 0..6 {
+      game = sloppy_game(night.evening().start, :spooner, seed)
+      review = go_over(game)
+      expect review.cost_to(:rival) == 0
+      for made in sacrifice.find_all(game) {
+        deeds.push(made.deed)
+        before = game.moments[made.gift.start - 1]
+        outcomes = before.legal_swaps().filter_map(swap => before.after(swap))
+        tipped = outcomes.filter(after => after.tips(:rival) > before.tips(:rival))
+        var ending = ""
+        if tipped.map(after => referee.outlook(after, :rival)).max() is some(best) {
+          saved = referee.outlook(game.moments[made.gift.start], :rival) - best
+          expect saved > 0
+          ending = " Taking a tip would have cost me {saved}."
+        }
+
+        said = made.explanation(saved: review.savings.get(made.gift.start))
+        expect said == made.explanation() + ending
+      }
+    }
+  }
+
+  expect deeds.has(:offered)
+    and deeds.has(:passed_up_tip)
+    and deeds.any(deed => deed is :shut_loop(_))
 }

@@ -15,6 +15,8 @@ fn costs(tab: BrowserTab) -> List<Text> {
   List.filled_by(amounts.size, at => "{numbers[at]}: {amounts[at]}")
 }
 
+fn speech(tab: BrowserTab) -> Text { tab.texts(css("blockquote")).join("|") }
+
 fn marked(tab: BrowserTab) -> List<Text> { tab.texts(css(".hinted .ending")) }
 
 fn has_no_review(tab: BrowserTab) -> Bool { tab.count(css(".review, .cost")) == 0 }
@@ -52,6 +54,8 @@ test "a lost game's slips are listed in order, and their costs go on the order p
     "Turning point.",
   ]
   expect costs(tab) == ["3: Cost 2", "4: Cost 3"]
+  expect speech(tab).starts_with("On swap 7")
+  expect speech(tab).ends_with("From that I took 4 tips. Taking a tip would have cost me 2.")
 }
 
 test "a review isn't offered until service ends, and leaves a star alone" {
@@ -63,11 +67,18 @@ test "a review isn't offered until service ends, and leaves a star alone" {
   expect not tab.is_visible("Go over the game")
   wait_for_spooner(tab)
   expect tab.is_visible("You win, 10 to 6") and tab.is_visible("Monday, starred")
+  during_play = speech(tab)
+  expect during_play.ends_with("From that I took 6 tips.")
   go_over_the_game(tab)
+  expect speech(tab) == "{during_play} Taking a tip would have cost me 4."
   expect summary(tab) == "With best play you win by 4. You made no slips."
   expect slips(tab).is_empty() and costs(tab).is_empty() and tab.is_visible("Monday, starred")
   tab.click("Take back")
-  expect has_no_review(tab) and not tab.is_visible("Go over the game")
+  expect has_no_review(tab) and not tab.is_visible("Go over the game") and speech(tab) == ""
+
+  // The same ending brings back his explanation, but not the review.
+  play_out(tab, ["bame gead", "wait"])
+  expect has_no_review(tab) and speech(tab) == during_play and tab.is_visible("Monday, starred")
 }
 
 test "slipping to a draw, and from one, are both turning points" {
@@ -84,7 +95,10 @@ test "slipping to a draw, and from one, are both turning points" {
     "wait",
   ])
   expect tab.is_visible("Spooner wins, 8 to 6")
+  during_play = speech(tab)
+  expect during_play.starts_with("On swap 5 I offered you")
   go_over_the_game(tab)
+  expect speech(tab) == during_play and tab.count(css("blockquote")) == 1
   expect summary(tab) == "With best play you win by 4. Your 2 slips cost 6."
   expect slips(tab) == [
     "On swap 3 you swapped “cied” and “dow”, and went from a win by 4 to a draw. "

@@ -212,8 +212,10 @@ fn judge_reply(before: Service, prize: Turn) -> Reply {
 
 fn longest(turn: Turn) -> Int { turn.open_loops.map(words => words.size).max() else 0 }
 
-pub fn Sacrifice.explanation(self) -> Text {
-  "{@offer_sentence()} {@reply_sentence()} {@payoff_sentence()}"
+// `saved` is what taking a tip would have cost him, which he only says in a review.
+pub fn Sacrifice.explanation(self, saved: Int? = none) -> Text {
+  story = "{@offer_sentence()} {@reply_sentence()} {@payoff_sentence()}"
+  if saved is some(cost) { "{story} Taking a tip would have cost me {cost}." } else { story }
 }
 
 fn Sacrifice.offer_sentence(self) -> Text {
