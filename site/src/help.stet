@@ -55,4 +55,12 @@ view Rules() {
     "Whoever takes the last tip has to open the next loop for the other waiter. "
     "So it can pay to stop early: split what's left without restoring a word, and make a gift of it."
   </p>
+  <h3>"Going over the game"</h3>
+  <p>
+    "When service ends, press "<b>"Go over the game"</b>" to see each "<b>"slip"</b>": "
+    "a swap that made the result worse for its maker, if both play their best from there. "
+    "A "<b>"turning point"</b>" is one that gave up a win or a draw. "
+    "You can see the better swap, or play on from just before the slip, though a win then earns no star. "
+    "Spooner also says what he saved by each tip that he passed up."
+  </p>
 }
