@@ -133,6 +133,12 @@ test "passing up a tip is no slip if it keeps the outlook" {
   tab.click("Back to the game")
   expect score(tab) == end and marked(tab).is_empty() and costs(tab) == ["1: Cost 3"]
   expect tab.is_visible("Monday, starred")
+
+  // No swap stands after this, so there's no game to ask about.
+  tab.click("Play from here")
+  expect score(tab) == "0 tips, 0 tips, 18 swaps left" and tab.is_visible("Monday, starred")
+  tab.click("Tuesday")
+  expect tab.is_visible("Tuesday night")
 }
 
 test "with a friend, each waiter's slips go by name, and from their own side" {
@@ -290,4 +296,29 @@ test "on a phone a review fits, and each of its buttons brings the room into sig
   }
 
   expect score(tab) == "1 tip, 0 tips, 13 swaps left"
+}
+
+test "a drawn game can be gone over" {
+  set_time_limit(120s)
+  tab = open_tab("/")
+  tab.click("Wednesday")
+  play_out(tab, [
+    "bromato tawberry", "spoth brawberry", "tricy strifle", "stricy spawberry", "boast pops",
+    "wait", "choast rops", "sudge smango", "wait",
+  ])
+  expect tab.is_visible("It's a draw, 7 all")
+  go_over_the_game(tab)
+  expect slips(tab).last() == "Turning point."
+  expect slips(tab).any(slip => slip.contains("to a draw."))
+}
+
+test "a pot luck can be gone over, and following the hints makes no slips" {
+  set_time_limit(120s)
+  tab = open_tab("/")
+  choose_by_label(tab, "Pot luck")
+  expect becomes_true(30s, () => tab.texts(css(".evening h2")) == ["Pot luck"])
+  follow_the_hints(tab)
+  go_over_the_game(tab)
+  tips = tab.texts(css(".tips b")).filter_map(count => count.to_int())
+  expect summary(tab) == "With best play you win by {tips[0] - tips[1]}. You made no slips."
 }
