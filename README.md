@@ -52,7 +52,7 @@ The brief left these open, and the owner has settled them.
 
 Press a coin to send a sound home, or press two words to swap them. Pointing at a coin, or at the second word, says what the swap would do. Tab, Enter and Escape work too.
 
-There are seven nights, each of which can be won, and Pot luck makes up more. Hint shows a best swap. Press a line of the order pad to see the room as it was. Under Options, a friend can take Spooner's place. The browser remembers the nights that you've won, with a star if you used no hint and took nothing back.
+There are seven nights, each of which can be won, and Pot luck makes up more. Hint shows a best swap. Press a line of the order pad to see the room as it was. When service ends, "Go over the game" lists the slips, and lets you play on from before any of them. Under Options, a friend can take Spooner's place. The browser remembers the nights that you've won, with a star if you used no hint and took nothing back.
 
 ## The rules
 
@@ -104,6 +104,14 @@ These hold for every board and every swap.
 - He's judged to have shut a loop just when he passed up a tip and left none showing. His swap then split one loop in two, and the three lengths are those on the boards before and after it, with the shorter part first. Your turn after it was one swap, which earned nothing.
 - Your last swap is judged to be forced only if no tip was showing, and no legal swap would have opened a shorter loop. If no tip was showing and it isn't judged forced, the loop that you could have opened is one that a legal swap opens. It's shorter than yours, and no swap opens a shorter one.
 
+**The review**
+
+- Every slip is found, once and in order, and nothing else is. Its maker and its two outlooks are those of that moment, by a search of every line, and so is the first waiter's opening outlook.
+- The review of a finished game adds up: the opening outlook, less the cost of the first waiter's slips, plus the cost of the other's, is the final margin.
+- Each better swap was legal at its moment, and keeps the outlook. It's only tested that it's the same one that Hint shows.
+- A slip is judged a turning point just when it changes the outlook among win, draw and loss.
+- There's a figure for each swap in which Spooner passed up a tip, and for no other. It's how much worse than best play the best swap that earned a tip would have done.
+
 **Leaving a game**
 
 - The code that opens an evening or changes the opponent is never called until a check has said that the game may be left. For a game in progress, that check passes only if the question was accepted, and for any other game it always passes. It's only tested that the check is given the game on the screen, that "Leave" is the button that accepts, and that nothing else asks.
@@ -111,18 +119,20 @@ These hold for every board and every swap.
 **The drawing**
 
 - The middles of any two coins are placed at least 44 units apart, which is the room that each needs to be pressed. A coin with no such place would be left out. It's only tested that none is.
+- Given each shut loop's table, two at the same or neighboring tables get different color numbers. Finding the tables is only tested, and so is that the four styled colors are enough.
 
 The proofs stop at these values, before they're put into words or drawn. Apart from a few small helpers, they don't say that a call ends, or that it doesn't panic. So they don't say how quick the solver is, or that Pot luck ever finds a room.
 
 ## What's only tested
 
 - That each night can be won. A test runs the proved solver on all seven.
-- That the proofs' rules are the ones that were meant. A second version of the game, which shares none of their code, judges the solver's advice at every swap of whole games: on each night, in pot lucks, and in a room of the largest size.
-- How the kitchen shuffles, and that it finds a menu with a word for each place. Three things rest on its shuffle, and are tested on the nights and in pot lucks: that the house rules never end an evening while two garbled words are neighbors, the reason that's given when a word can't be picked, and that when you "had to" open a loop, no swap would have opened none.
+- That the proofs' rules are the ones that were meant. A second version of the game, which shares none of their code, judges the solver's advice at every swap of whole games: on each night, in pot lucks, and in a room of the largest size. It also works out the slips again in sloppy games on each night and in pot lucks, and what Spooner saved on each night.
+- How the kitchen shuffles, and that it finds a menu with a word for each place. Four things rest on its shuffle, and are tested on the nights and in pot lucks: that a shut loop stays at one table, that the house rules never end an evening while two garbled words are neighbors, the reason that's given when a word can't be picked, and that when you "had to" open a loop, no swap would have opened none.
 - That once Spooner has passed up a tip, service never ends before your turn does, which would leave it unexplained.
-- Putting figures and judgments into sentences. On random games, each number that Spooner says, and whether he says "had to" or "passed up a tip," is compared with a separate count. Hints, previews and refusals are tested by example.
+- Putting figures and judgments into sentences. On random games, each number that Spooner says, and whether he says "had to" or "passed up a tip," is compared with a separate count. Each word that a slip quotes is looked up on that moment's plates. Hints, previews, refusals and the review's first lines are tested by example.
 - That openings which are spelled differently also sound different, by a list of allowed spellings.
 - That each tip has a coin, and that no coin's middle is on a word. In a crowded room, a coin's edge can overlap a plate.
+- That the review on the screen is of the game on the screen, and goes when that changes. That "Play from here" rewinds to the moment before the slip, and earns no star. That the review works by keyboard and on a phone.
 - All that the page draws and does, including that Spooner makes the solver's swap, that wins and stars are saved, and that the question works by keyboard and on a phone. Page tests play whole evenings, and read back the scores, loops, arrows, order pad and explanations. No test listens to the chimes.
 
 ## The code
@@ -133,15 +143,17 @@ It's all in site/src, with each file's tests and styles beside it.
 |-|-|
 | The rules | board, room, service, game |
 | Spooner | solver, shapes, sacrifice |
+| Going over a game | review |
 | Only for proofs | perfect_play, renaming, and the lemmas in proofs/ |
 | The evenings | menu and dishes.txt, kitchen, week |
-| Words and layout | narration, wording, opponent, geometry, floor_plan, arrows |
+| Words and layout | narration, wording, opponent, geometry, floor_plan, arrows, loop_colors |
 | State | play, progress, chimes |
-| Views | app, dining_room, scenery, scoreboard, prompt, order_pad, calendar, help |
+| Views | app, dining_room, scenery, scoreboard, prompt, order_pad, calendar, review_card, help |
 
 The page uses Stet's look, icons, dialog and menus. It leaves out these parts:
 
-- extra/data_table, since the order pad is a list of buttons in a fixed order, with no columns to sort.
+- extra/data_table, since the order pad and the review are lists in a fixed order, with no columns to sort.
 - Tabs, since their arrow keys select at once, and choosing a night asks to leave the game in progress.
+- A dialog for the review, which would cover the room that its buttons show.
 - Toasts and tooltips, which would cover the arrows. Previews and refusals go in a line above the room.
 - Shortcuts, since the only key of its own is Escape.
