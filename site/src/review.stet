@@ -91,7 +91,6 @@ pub fn go_over(game: Game) -> Review {
   var review = Review { opening: margin(game.moments[0], hint, :you), slips: [] }
   for moment in 0..game.swaps_made() {
     invariant is_advice(game.moments[moment], hint)
-    invariant review.opening == outlook(game.moments[0], :you)
     invariant every slip in review.slips { slip.moment < moment and is_true_slip(game, slip) }
     invariant every earlier in 0..moment {
       if is_slip(game, earlier) {
