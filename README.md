@@ -41,6 +41,21 @@ The brief left these open, and the owner has settled them.
 - While the review is open, each slip's line on the order pad shows its cost. Each explanation in which Spooner passed up a tip, a shut loop included, ends with how far his outlook would have dropped by the best swap that earned one.
 - The review goes away, even half worked out, whenever the game changes, and only then. Looking back and Escape leave it open, and it stays while a pot luck is still cooking.
 
+**Ordering for Table Two**
+
+- "Order for Table Two," under Options, is available on any evening and against either opponent. It's disabled while the order pad has a swap on it. Enter orders, and Escape cancels.
+- A dish is two words. Each has 3 to 10 letters from a to z, and has an a, e, i, o or u, but not as its first letter. Capitals and extra spaces are ignored.
+- An order that can't be taken is refused with a sentence that says why, and its text stays to be corrected. One that's refused or canceled changes nothing.
+- The first word takes the place of "pork," and the second of "chops." The loops, the supply and best play stay as they were, and an order neither earns nor costs a star. Once served, the dish has the picture 🍽️. Ordering "pork chops" brings back the usual dish and its picture.
+- The order lasts through Take back, Start over, "Play from here" and a change of opponent. Opening another evening, or a reload, brings back the pork chops. The page's title stays as it is.
+- Every word that the page quotes is the word on the plate at that moment.
+
+The owner hasn't yet settled these:
+
+- **An order is also refused if it would repeat an opening sound, or fail the polite screen.** Those rules hold for every menu, and the other tables keep their dishes. So Monday refuses "turkey toast," "mushy peas" (it has mango) and "cheese dumplings." The sounds of the dish that's being replaced are free.
+- A refusal says "the first word" or "the second word," since what was typed is on no plate.
+- An order is for the evening on show when it's placed. A pot luck that's cooking still opens, with pork chops, and leaves the box open with its text.
+
 **Also**
 
 - Shut loops at the same or neighboring tables differ in color.
