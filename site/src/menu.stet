@@ -14,7 +14,7 @@ spec fn is_cut_at_first_vowel(word: Word) -> Bool {
     and is_vowel(word.ending[0])
 }
 
-spec fn is_vowel(letter: u8) -> Bool { letter is 'a' | 'e' | 'i' | 'o' | 'u' }
+pub spec fn is_vowel(letter: u8) -> Bool { letter is 'a' | 'e' | 'i' | 'o' | 'u' }
 
 // This is a short list, and no promise about other words.
 const rude_beginnings: List<Text> = ["penis", "slut", "spaz", "cump"]
@@ -31,7 +31,7 @@ fn makes_rude(one: Word, other: Word) -> Bool {
 
 pub data Dish { name: Text, picture: Text }
 
-// Table Two is a regular, and always has this.
+// Table Two is a regular, and has this unless the player orders for it.
 const the_usual = Dish { name: "pork chops", picture: "🍖" }
 
 // Each line has a picture and then a dish. menu.tests says what a new one has to avoid.
@@ -45,7 +45,7 @@ fn read_dish(line: Str) -> Dish {
 
 pub fn Dish.words(self) -> List<Word> { @name.split(' ').list().map(split_word) }
 
-fn split_word(word: Str) -> Word {
+pub fn split_word(word: Str) -> Word {
   claim result.text() == word and is_cut_at_first_vowel(result)
 
   vowel = word.bytes.find_where(letter => "aeiou".has(letter)) else panic("a word has no vowel")
@@ -97,6 +97,51 @@ fn Menu.with_dish(self, dish: Dish) -> Menu? {
 
   longer.dishes.push(dish)
   longer
+}
+
+// Why an order can't go on a menu.
+pub type Clash = same_sound | sound_taken(Text) | rude_word
+
+pub spec fn repeats_a_sound(words: [Word]) -> Bool {
+  any later in 0..words.size {
+    any earlier in 0..later { words[earlier].sound == words[later].sound }
+  }
+}
+
+pub spec fn could_be_rude(words: [Word]) -> Bool {
+  any one in words {
+    any other in words {
+      not is_polite(Word { sound: one.sound, ending: other.ending })
+    }
+  }
+}
+
+// Gives Table Two, whose words start at `at`, a dish of these two words.
+pub fn Menu.with_order(self, at: Size, first: Word, second: Word) -> Menu {
+  require @dishes.size >= 2 and at + 2 <= @words.size
+  proved require is_cut_at_first_vowel(first) and is_cut_at_first_vowel(second)
+
+  spec wanted = @words[..at] + [first, second] + @words[at + 2..]
+  claim fails == (repeats_a_sound(wanted) or could_be_rude(wanted))
+  claim if succeeds {
+    result.words == wanted and result.dishes.size == @dishes.size
+  }
+
+  claim if succeeds {
+    every table, dish in @dishes { table == 1 or result.dishes[table] == dish }
+  }
+
+  if first.sound == second.sound { fail Clash.same_sound }
+  words = @words[..at] + [first, second] + @words[at + 2..]
+  for later, word in words {
+    if words[..later].any(other => other.sound == word.sound) { fail Clash.sound_taken(word.sound) }
+  }
+
+  if words.any(one => words.any(other => makes_rude(one, other))) { fail Clash.rude_word }
+  name = "{first.text()} {second.text()}"
+  var served = @dishes
+  served[1] = if name == the_usual.name { the_usual } else { Dish { name, picture: "🍽️" } }
+  Menu { dishes: served, words }
 }
 
 // Chooses a dish of the given number of words for each table, or returns none if there's no way.

@@ -1,0 +1,87 @@
+// Taking the player's order for Table Two.
+import ./kitchen { Evening }
+import ./menu { Clash, Word, could_be_rude, is_vowel, repeats_a_sound, split_word }
+
+const shortest_word = 3
+const longest_word = 10
+
+pub type Place = first | second
+
+pub table Flaw     | complaint: Str {
+  not_letters      | "can only have the letters a to z"
+  too_short        | "needs at least 3 letters"
+  too_long         | "can't have more than 10 letters"
+  opens_with_vowel | "can't begin with a, e, i, o or u, or it would have no sound to swap"
+  no_vowel         | "needs an a, e, i, o or u"
+}
+
+pub type Refusal = not_two_words | flawed(Place, Flaw) | clash(Clash)
+
+// Capitals and extra spaces are ignored.
+fn words_of(text: Str) -> List<Text> { text.lower_ascii().words().list().map(word => "{word}") }
+
+spec fn is_orderable(word: Str) -> Bool {
+  3 <= word.size <= 10
+    and (every letter in word.bytes { 'a' <= letter <= 'z' })
+    and (any letter in word.bytes { is_vowel(letter) })
+    and not is_vowel(word[0])
+}
+
+fn flaw_in(word: Str) -> Flaw? {
+  claim (result is none) == is_orderable(word)
+
+  if not word.bytes.all(letter => letter is 'a'..='z') { return :not_letters }
+  if word.size < shortest_word { return :too_short }
+  if word.size > longest_word { return :too_long }
+  if "aeiou".has(word[0]) { return :opens_with_vowel }
+  if word.bytes.any(letter => "aeiou".has(letter)) { none } else { :no_vowel }
+}
+
+fn read_word(word: Str, place: Place) -> Word {
+  if flaw_in(word) is some(flaw) { fail Refusal.flawed(place, flaw) }
+  split_word(word)
+}
+
+fn table_twos_first_word(evening: Evening) -> Int {
+  evening.start.room.table_of.find(1) else panic("the room has no Table Two")
+}
+
+// Returns the evening with this dish at Table Two.
+pub fn take_order(evening: Evening, text: Str) -> Evening {
+  spec typed = words_of(text)
+  spec is_a_dish = typed.size == 2 and is_orderable(typed[0]) and is_orderable(typed[1])
+  claim succeeds == (is_a_dish and can_share_a_menu(words_with(evening, typed[0], typed[1])))
+
+  // Only two words change, so it's the same puzzle.
+  claim if succeeds { result.menu.words == words_with(evening, typed[0], typed[1]) }
+  claim if succeeds { identical(result.start, evening.start) }
+
+  [one, other] = words_of(text) else fail Refusal.not_two_words
+  (first, second) = (read_word(one, :first), read_word(other, :second))
+  ordered = evening.menu.with_order(table_twos_first_word(evening), first, second) catch clash {
+    fail Refusal.clash(clash)
+  }
+
+  Evening { ..evening, menu: ordered }
+}
+
+spec fn words_with(evening: Evening, first: Str, second: Str) -> [Word] {
+  (words, at) = (evening.menu.words, table_twos_first_word(evening))
+  words[..at] + [split_word(first), split_word(second)] + words[at + 2..]
+}
+
+spec fn can_share_a_menu(words: [Word]) -> Bool {
+  not repeats_a_sound(words) and not could_be_rude(words)
+}
+
+// What was typed is on no plate, so this doesn't quote it.
+pub fn Refusal.sentence(self) -> Text {
+  match self {
+    :not_two_words => "A dish has to be two words."
+    :flawed(place, flaw) => "The {place.name} word {flaw.complaint}."
+    :clash(:same_sound) => "The two words have to open with different sounds."
+    :clash(:sound_taken(sound)) =>
+      "Another table's dish already has the opening sound “{sound}”, and each can appear only once."
+    :clash(:rude_word) => "With that dish on this menu, a swap could make a rude word."
+  }
+}

@@ -1,0 +1,96 @@
+import ./helpers { Deal }
+import ./menu { Dish }
+import ./week { Night }
+
+fn plates(evening: Evening) -> List<Text> {
+  board = evening.start.board
+  List.filled_by(board.size(), word => evening.menu.as_served(board, word).text())
+}
+
+test "an order takes the pork chops' place, whatever its capitals and spaces" {
+  monday = Night.monday.evening()
+  ordered = take_order(monday, each("jumbo waffles", "  Jumbo   WAFFLES ", "jumbo\twaffles"))
+  expect plates(ordered) == plates(monday)[..4] + ["wumbo", "jaffles"] + plates(monday)[6..]
+  expect ordered.menu.dishes[1] == Dish { name: "jumbo waffles", picture: "🍽️" }
+}
+
+test "a word can have as few as 3 letters, or as many as 10" {
+  expect plates(take_order(Night.monday.evening(), "strawberry jam"))[4..6] == ["jawberry", "stram"]
+}
+
+test "each refusal says why" {
+  (text, why) = each(
+    ("   ", "A dish has to be two words."),
+    ("hot turkey jelly", "A dish has to be two words."),
+    ("jo waffles", "The first word needs at least 3 letters."),
+    ("jumbo watermelons", "The second word can't have more than 10 letters."),
+    ("turkey j3lly", "The second word can only have the letters a to z."),
+    ("jalapeñoño waffles", "The first word can only have the letters a to z."),
+    (
+      "iced waffles",
+      "The first word can't begin with a, e, i, o or u, or it would have no sound to swap.",
+    ),
+    ("turkey why", "The second word needs an a, e, i, o or u."),
+    ("turkey toast", "The two words have to open with different sounds."),
+    (
+      "mushy peas",
+      "Another table's dish already has the opening sound “m”, and each can appear only once.",
+    ),
+    (
+      "turkey flan",
+      "Another table's dish already has the opening sound “fl”, and each can appear only once.",
+    ),
+  )
+  _ = take_order(Night.monday.evening(), text) catch refusal {
+    expect refusal.sentence() == why
+    return
+  }
+
+  panic("the order was taken")
+}
+
+// These are rude as typed, between their own words, by Monday's c, and on Monday's "uttered".
+test "an order that could put a rude word on a plate is refused" {
+  text = each("spaz jelly", "venison pie", "cheese jumplings", "sloe jelly")
+  expect take_order(Night.monday.evening(), text) fails :clash(:rude_word)
+}
+
+test "the dish that's being replaced clashes with nothing" {
+  venison = take_order(Night.monday.evening(), "venison chili")
+  expect take_order(venison, "pear vol").menu.dishes[1].name == "pear vol"
+}
+
+test "ordering pork chops brings back the usual evening" (deal: Deal) {
+  usual = deal.evening()
+  expect take_order(take_order(usual, "cheese pie"), " Pork CHOPS") == usual
+}
+
+type Sound = b | c | ch | m | p | sl | sp | t | w | zz
+type Ending = ango | azzle | enison | umplings | urkey | utter
+
+test "an order is taken just when its menu has no repeated sound and nothing rude" (
+  deal: Deal,
+  first: (Sound, Ending),
+  second: (Sound, Ending),
+) {
+  usual = deal.evening()
+  ordered =
+    [first, second].map(((sound, ending)) => Word { sound: sound.name, ending: ending.name })
+  wanted = usual.menu.words.map(word => match word.text() {
+    "pork" => ordered[0]
+    "chops" => ordered[1]
+    else => word
+  })
+
+  made = wanted.flat_map(one => wanted.map(other => one.sound + other.ending))
+  is_rude = made.any(word => ["penis", "slut", "spaz", "cump"].any(rude => word.starts_with(rude)))
+  has_repeat = Set.of(wanted.map(word => word.sound)).size < wanted.size
+
+  text = "{ordered[0].text()} {ordered[1].text()}"
+  if is_rude or has_repeat {
+    expect take_order(usual, text) fails :clash(_)
+  } else {
+    taken = take_order(usual, text).menu
+    expect taken.words == wanted and taken.dishes.flat_map(dish => dish.words()) == wanted
+  }
+}
