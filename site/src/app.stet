@@ -5,6 +5,7 @@ import ./calendar { Calendar, EveningCard }
 import ./chimes
 import ./dining_room { DiningRoom }
 import ./help { HelpButton }
+import ./order_box { OrderBox }
 import ./order_pad { OrderPad, Sacrifices }
 import ./play
 import ./prompt { Prompt }
@@ -49,6 +50,8 @@ view Page() {
 }
 
 view Options() {
+  var is_ordering = false
+
   <menus.Menu class="ghost icon" aria-label="Options">
     view label() { <Icon name={icons.settings}/> }
     <menus.RadioItem
@@ -61,10 +64,14 @@ view Options() {
       "Play a friend"
     </menus.RadioItem>
     <hr/>
+    <menus.MenuItem disabled={not play.can_order} on.click={@is_ordering = true}>
+      "Order for Table Two"
+    </menus.MenuItem>
     <menus.CheckboxItem checked={chimes.are_on} on.click={chimes.toggle()}>
       "Chimes"
     </menus.CheckboxItem>
   </menus.Menu>
+  if @is_ordering { <OrderBox on.close={@is_ordering = false}/> }
 }
 
 view Actions() {

@@ -17,6 +17,12 @@ pub fn choose_option(tab: BrowserTab, option: Str) {
   tab.click(option)
 }
 
+pub fn order(tab: BrowserTab, dish: Str) {
+  choose_option(tab, "Order for Table Two")
+  tab.type("Dish", dish)
+  tab.click("Order")
+}
+
 pub fn press_pot_luck(tab: BrowserTab) { tab.click(css("button", text: "Pot luck")) }
 
 pub fn choose_by_label(tab: BrowserTab, label: Str) {

@@ -6,6 +6,7 @@ import ./game { Game }
 import ./kitchen
 import ./narration
 import ./opponent { Opponent }
+import ./ordering { take_order }
 import ./progress
 import ./review { Review, go_over }
 import ./service { Service, Swap, is_legal }
@@ -134,6 +135,19 @@ pub fn start_over() {
   @had_help = false
   close_review()
   forget_position()
+}
+
+// The order pad's lines quote the plates, so the dish can't change under them.
+pub live can_order = @game.swaps_made() == 0
+
+pub fn order(text: Str) {
+  // It's still the same puzzle, and a hint that was taken for it still counts.
+  claim identical(@game, old @game) and @had_help == old @had_help
+  claim identical(@evening.start, old @evening.start)
+  claim if fails { identical(@evening, old @evening) }
+
+  if not @can_order { panic("an order came after a swap") }
+  @evening = take_order(@evening, text)
 }
 
 pub action open_review() {
