@@ -29,9 +29,12 @@ pub fn route_all(plan: FloorPlan, now: Service) -> List<Arrow> {
   for from, to in now.board.sounds {
     if from == to { continue }
     liked = liked_bend(now, from)
-    best =
-      bends.min_by(bend => clutter(plan, bent(plan, from, to, bend), routed) + (bend - liked).abs())
-    routed.push(bent(plan, from, to, best else panic("there are no bends")))
+
+    // Two wide plates side by side can hide all of a shallow arc.
+    arcs = bends.map(bend => (bend, bent(plan, from, to, bend)))
+    visible = arcs.filter(((_, arc)) => arc.points.size >= 2)
+    best = visible.min_by(((bend, arc)) => clutter(plan, arc, routed) + (bend - liked).abs())
+    routed.push((best else panic("every arc is hidden")).1)
   }
 
   routed
@@ -59,6 +62,7 @@ pub fn place_coins(plan: FloorPlan, now: Service, routed: [Arrow]) -> List<Coin>
     free = arrow.points.filter(point => coins.all(coin => are_apart(coin.center, point)))
     best = free.min_by(
       point => (
+        is_on_a_plate(plan, point),
         overlap(plan, point),
         is_at_crossing(routed, point),
         point.distance_to(arrow.middle()),
@@ -80,6 +84,11 @@ fn are_apart(a: Point, b: Point) -> Bool { a.distance_to(b) >= coin_spacing }
 fn is_at_crossing(routed: [Arrow], point: Point) -> Bool {
   routed.count(arrow => arrow.points.any(other => other.distance_to(point) < coin_spacing / 2.0))
     > 1
+}
+
+// In a narrow gap between two plates, every point has the same overlap, even one on a rim.
+fn is_on_a_plate(plan: FloorPlan, point: Point) -> Bool {
+  plan.plates.any(plate => plate.area.is_near(point, 4.0))
 }
 
 // Gives how far a coin at this point would reach over the plates.

@@ -1,14 +1,8 @@
 import ./helpers { Deal, played, wandered }
 import ./kitchen { Evening, Plan }
+import ./ordering { take_order }
 
-test "each arrow runs from a garbled word to its sound's home" (
-  deal: Deal,
-  picks: List<u8>,
-  is_upright: Bool,
-) {
-  set_time_limit(120s)
-  evening = deal.evening()
-  now = wandered(evening.start, picks)
+fn expect_an_arrow_for_each_garbled_word(evening: Evening, now: Service, is_upright: Bool) {
   plan = FloorPlan(evening.menu, now, is_upright)
   routed = route_all(plan, now)
   expect routed.size == now.served_by.count(server => server is none)
@@ -18,6 +12,16 @@ test "each arrow runs from a garbled word to its sound's home" (
     expect plan.plates[arrow.to].area.is_near(arrow.points[arrow.points.size - 1], 24.0)
     expect arrow.points.all(point => plan.floor().is_near(point, 0.0))
   }
+}
+
+test "each arrow runs from a garbled word to its sound's home" (
+  deal: Deal,
+  picks: List<u8>,
+  is_upright: Bool,
+) {
+  set_time_limit(120s)
+  evening = deal.evening()
+  expect_an_arrow_for_each_garbled_word(evening, wandered(evening.start, picks), is_upright)
 }
 
 fn expect_a_clear_coin_for_each_tip(evening: Evening, now: Service, is_upright: Bool) {
@@ -50,4 +54,41 @@ test "a coin leaves room for one on a shorter arrow" {
   )
   evening = kitchen.cook(Plan { sizes, slip, swaps: 16 }, seed)
   expect_a_clear_coin_for_each_tip(evening, played(evening.start, [swap]), false)
+}
+
+// An order's sound can be nine letters long, and so can its ending.
+table Mouthful | dish: Str {
+  real         | "rhythmical schnitzels"
+  long_sounds  | "wwwwwwwwwa mmmmmmmmma"
+  long_endings | "wammmmmmmm zawwwwwwww"
+  one_of_each  | "mmmmmmmmma wammmmmmmm"
+}
+
+fn expect_a_clear_room(evening: Evening, now: Service, is_upright: Bool) {
+  expect_an_arrow_for_each_garbled_word(evening, now, is_upright)
+  expect_a_clear_coin_for_each_tip(evening, now, is_upright)
+}
+
+test "the widest orders leave room for each arrow and coin" (
+  deal: Deal,
+  mouthful: Mouthful,
+  picks: List<u8>,
+  is_upright: Bool,
+) {
+  set_time_limit(120s)
+  evening = take_order(deal.evening(), mouthful.dish)
+  expect_a_clear_room(evening, wandered(evening.start, picks), is_upright)
+}
+
+// On Thursday the two plates touch, and in the pot luck a coin has just a sliver between them.
+test "an arrow and its coin find room between two of the widest plates" {
+  (deal, from, to) = each((Deal.night(:thursday), 15, 14), (Deal.pot_luck(54), 12, 16))
+  evening = take_order(deal.evening(), Mouthful.long_sounds.dish)
+  room = evening.start.room
+  var board = copy evening.start.board
+  for (word, sound) in [(from, to), (to, room.words_at(1)[0])] {
+    board.swap(word, board.sounds.find(sound) else panic("a sound is on no plate"))
+  }
+
+  expect_a_clear_room(evening, Service.open(room, board, 9) else panic("a word is restored"), false)
 }

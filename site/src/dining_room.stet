@@ -1,6 +1,6 @@
 // Draws the board: a plate for each word, the sounds on top, and the arrows between them.
 import ./arrows
-import ./floor_plan { FloorPlan, Plate, plate_height, text_width }
+import ./floor_plan { FloorPlan, Plate, plate_height }
 import ./loop_colors { shut_color }
 import ./menu { Menu }
 import ./play { Target }
@@ -106,7 +106,7 @@ view WordPlate(now: Service, word: Int, plate: Plate) {
       class="ending"
       x={plate.seam().x - plate.area.center.x}
       y="8"
-      textLength={text_width(plate.word.ending)}
+      textLength={plate.ending_width}
       lengthAdjust="spacingAndGlyphs"
     >
       {plate.word.ending}
@@ -155,7 +155,7 @@ view Pressable(target: Target, children: view(), ...g) {
 }
 
 view Sound(now: Service, word: Int, plate: Plate) {
-  live width = text_width(plate.word.sound)
+  live width = plate.sound_width
 
   <g
     class="sound {loop_color(now, word)}"

@@ -10,7 +10,11 @@ const cell_height = 336.0
 pub const table_radius = 144.0
 pub const plate_height = 48.0
 
-pub data Plate { area: Area, word: Word, table: Int }
+// An order can make a word of 18 letters, which is narrowed to fit. The kitchen's words never are.
+const widest_beside_another = 131.0
+const widest_alone = 180.0
+
+pub data Plate { area: Area, word: Word, table: Int, sound_width: F64, ending_width: F64 }
 
 pub data FloorPlan { width: F64, height: F64, tables: List<Point>, plates: List<Plate> }
 
@@ -28,7 +32,8 @@ pub fn FloorPlan.new(menu: Menu, now: Service, is_upright: Bool) -> FloorPlan {
 
     words = room.words_at(table)
     for i, place in places(words.size) {
-      plates.push(plate_for(menu.as_served(now.board, words[i]), table, center.plus(place)))
+      widest = if place.x == 0.0 { widest_alone } else { widest_beside_another }
+      plates.push(plate_for(menu.as_served(now.board, words[i]), table, center.plus(place), widest))
     }
   }
 
@@ -51,18 +56,26 @@ fn places(count: Int) -> List<Point> {
 
 fn pair(x: F64, y: F64) -> List<Point> { [Point(-x, y), Point(x, y)] }
 
-fn plate_for(word: Word, table: Int, center: Point) -> Plate {
-  width = max(text_width(word.text()) + 34.0, 88.0)
-  Plate { area: Area { center, width, height: plate_height }, word, table }
+fn plate_for(word: Word, table: Int, center: Point, widest: F64) -> Plate {
+  scale = min(widest / text_width(word.text()), 1.0)
+  (sound_width, ending_width) = (scale * text_width(word.sound), scale * text_width(word.ending))
+  width = max(sound_width + ending_width + 34.0, 88.0)
+  Plate {
+    area: Area { center, width, height: plate_height },
+    word,
+    table,
+    sound_width,
+    ending_width,
+  }
 }
 
 // Returns the point where a plate's sound meets its ending.
 pub fn Plate.seam(self) -> Point {
-  @area.center.plus(Point((text_width(@word.sound) - text_width(@word.ending)) / 2.0, 0.0))
+  @area.center.plus(Point((@sound_width - @ending_width) / 2.0, 0.0))
 }
 
 // The drawing fits each piece of text to this width, so it lines up in any font.
-pub fn text_width(text: Str) -> F64 { text.bytes.sum(letter_width) }
+fn text_width(text: Str) -> F64 { text.bytes.sum(letter_width) }
 
 table letter_width(letter: u8) -> F64 {
   'i' or 'l'                      => 7.5
