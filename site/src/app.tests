@@ -152,6 +152,7 @@ test "reading the rules leaves the game as it was" {
   restore(tab, "deep")
   tab.click("How to play")
   expect tab.is_visible("Spooner's secret") and tab.is_visible("Going over the game")
+  expect tab.is_visible("Ordering a dish of your own")
   tab.click("To the tables")
   expect not tab.is_visible("Spooner's secret") and score(tab) == "1 tip, 0 tips, 17 swaps left"
 }

@@ -63,4 +63,12 @@ view Rules() {
     "You can see the better swap, or play on from just before the slip, though a win then earns no star. "
     "Spooner also says what he saved by each tip that he passed up."
   </p>
+  <h3>"Ordering a dish of your own"</h3>
+  <p>
+    "While the order pad is empty, choose "<b>"Order for Table Two"</b>" under Options. "
+    "A dish is two words of 3 to 10 letters, each with an a, e, i, o or u, but not as its first letter. "
+    "Their opening sounds have to differ from each other and from the other tables', and no swap may make a rude word. "
+    "It's the same puzzle, and you can still earn a star. "
+    "The order lasts until you open another evening or reload."
+  </p>
 }
