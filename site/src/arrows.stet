@@ -33,8 +33,10 @@ pub fn route_all(plan: FloorPlan, now: Service) -> List<Arrow> {
     // Two wide plates side by side can hide all of a shallow arc.
     arcs = bends.map(bend => (bend, bent(plan, from, to, bend)))
     visible = arcs.filter(((_, arc)) => arc.points.size >= 2)
-    best = visible.min_by(((bend, arc)) => clutter(plan, arc, routed) + (bend - liked).abs())
-    routed.push((best else panic("every arc is hidden")).1)
+    some((_, best)) = visible.min_by(
+      ((bend, arc)) => clutter(plan, arc, routed) + (bend - liked).abs()
+    ) else panic("every arc is hidden")
+    routed.push(best)
   }
 
   routed
