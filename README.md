@@ -55,6 +55,8 @@ The owner hasn't yet settled these:
 - **An order is also refused if it would repeat an opening sound, or fail the polite screen.** Those rules hold for every menu, and the other tables keep their dishes. So Monday refuses "turkey toast," "mushy peas" (it has mango) and "cheese dumplings." The sounds of the dish that's being replaced are free.
 - A refusal says "the first word" or "the second word," since what was typed is on no plate.
 - An order is for the evening on show when it's placed. A pot luck that's cooking still opens, with pork chops, and leaves the box open with its text.
+- A press outside the box cancels too.
+- A word that's too wide for its place is drawn narrower. The kitchen's own words never are.
 
 **Also**
 
@@ -67,7 +69,7 @@ The owner hasn't yet settled these:
 
 Press a coin to send a sound home, or press two words to swap them. Pointing at a coin, or at the second word, says what the swap would do. Tab, Enter and Escape work too.
 
-There are seven nights, each of which can be won, and Pot luck makes up more. Hint shows a best swap. Press a line of the order pad to see the room as it was. When service ends, "Go over the game" lists the slips, and lets you play on from before any of them. Under Options, a friend can take Spooner's place. The browser remembers the nights that you've won, with a star if you used no hint and took nothing back.
+There are seven nights, each of which can be won, and Pot luck makes up more. Hint shows a best swap. Press a line of the order pad to see the room as it was. When service ends, "Go over the game" lists the slips, and lets you play on from before any of them. Under Options, a friend can take Spooner's place, and before the first swap you can order a dish of your own for Table Two. The browser remembers the nights that you've won, with a star if you used no hint and took nothing back.
 
 ## The rules
 
@@ -131,6 +133,12 @@ These hold for every board and every swap.
 
 - The code that opens an evening or changes the opponent is never called until a check has said that the game may be left. For a game in progress, that check passes only if the question was accepted, and for any other game it always passes. It's only tested that the check is given the game on the screen, that "Leave" is the button that accepts, and that nothing else asks.
 
+**Ordering**
+
+- An order is taken just when it's two words of 3 to 10 letters from a to z, each with a vowel that isn't its first letter, and the new menu would repeat no sound and could make no screened word. So what's proved of the board holds with any order. Ignoring capitals and spaces is only tested.
+- An order replaces two words in a row with the ones that were typed, and changes no other word. It's only tested that those two are Table Two's.
+- An order leaves the evening's opening position, the game and the record of hints as they were. One that's refused leaves the menu as it was too. That no swap stands is checked on every call.
+
 **The drawing**
 
 - The middles of any two coins are placed at least 44 units apart, which is the room that each needs to be pressed. A coin with no such place would be left out. It's only tested that none is.
@@ -145,7 +153,8 @@ The proofs stop at these values, before they're put into words or drawn. Apart f
 - How the kitchen shuffles, and that it finds a menu with a word for each place. Four things rest on its shuffle, and are tested on the nights and in pot lucks: that a shut loop stays at one table, that the house rules never end an evening while two garbled words are neighbors, the reason that's given when a word can't be picked, and that when you "had to" open a loop, no swap would have opened none.
 - That once Spooner has passed up a tip, service never ends before your turn does, which would leave it unexplained.
 - Putting figures and judgments into sentences. On random games, each number that Spooner says, and whether he says "had to" or "passed up a tip," is compared with a separate count. Each word that a slip quotes is looked up on that moment's plates. Hints, previews, refusals and the review's first lines are tested by example.
-- That openings which are spelled differently also sound different, by a list of allowed spellings.
+- That openings which are spelled differently also sound different, by a list of allowed spellings. That covers only the kitchen's dishes, so an order can put a k beside a c.
+- Which reason a refused order is given, its picture, how long an order lasts, that canceling changes nothing, and that the box works by keyboard and on a phone. That the widest orders stay on their plates, and leave room for the arrows.
 - That each tip has a coin, and that no coin's middle is on a word. In a crowded room, a coin's edge can overlap a plate.
 - That the review on the screen is of the game on the screen, and goes when that changes. That "Play from here" rewinds to the moment before the slip, and earns no star. That the review works by keyboard and on a phone.
 - All that the page draws and does, including that Spooner makes the solver's swap, that wins and stars are saved, and that the question works by keyboard and on a phone. Page tests play whole evenings, and read back the scores, loops, arrows, order pad and explanations. No test listens to the chimes.
@@ -160,15 +169,16 @@ It's all in site/src, with each file's tests and styles beside it.
 | Spooner | solver, shapes, sacrifice |
 | Going over a game | review |
 | Only for proofs | perfect_play, renaming, and the lemmas in proofs/ |
-| The evenings | menu and dishes.txt, kitchen, week |
+| The evenings | menu and dishes.txt, kitchen, week, ordering |
 | Words and layout | narration, wording, opponent, geometry, floor_plan, arrows, loop_colors |
 | State | play, progress, chimes |
-| Views | app, dining_room, scenery, scoreboard, prompt, order_pad, calendar, review_card, help |
+| Views | app, dining_room, scenery, scoreboard, prompt, order_pad, order_box, calendar, review_card, help |
 
 The page uses Stet's look, icons, dialog and menus. It leaves out these parts:
 
 - extra/data_table, since the order pad and the review are lists in a fixed order, with no columns to sort.
 - Tabs, since their arrow keys select at once, and choosing a night asks to leave the game in progress.
 - A dialog for the review, which would cover the room that its buttons show.
-- Toasts and tooltips, which would cover the arrows. Previews and refusals go in a line above the room.
+- Toasts and tooltips, which would cover the arrows. Previews and refused swaps go in a line above the room, and a refused order under its text.
+- A combobox for the order, since a dish is made up and there's no list to pick from.
 - Shortcuts, since the only key of its own is Escape.
