@@ -89,12 +89,12 @@ The brief left these open:
 
 ## What's proved
 
-These hold for every board and every swap.
+These hold for every board and every swap. A "sound" is the letters before a word's first a, e, i, o or u, so k and c count as different.
 
 **The board**
 
-- No sound is repeated, lost or made up, and no two words on a menu open with the same letters before their first vowel. If the menu has a word for each place, each of its sounds is served once.
-- No sound on a menu, put on any of its endings, makes a word that begins with one of the four screened beginnings. So no word is served that way, on any board.
+- No sound is repeated, lost or made up, and no two words on a menu open with the same one. If the menu has a word for each place, each of its sounds is served once.
+- No sound on a menu, put on any of its endings, makes a word that begins with one of the four screened beginnings, so no plate shows one. An order can still make other rude words.
 - Every swap splits one loop or joins two. The two parts have just the words of the whole, and no other loop changes.
 - Each garbled word is in just one of the listed loops.
 - Tables are neighbors just when they're side by side in a row, or one is straight behind the other.
@@ -110,7 +110,7 @@ These hold for every board and every swap.
 
 **Spooner's play**
 
-- The solver, which gives his swaps and the hints, plays perfectly in any room of up to 26 tables, with any supply. Its margin is that of a search of every line, and its swap is legal and gets that margin. It passes up a tip only if taking one would do worse. The proof covers its memory of positions. The 26 tables are checked on every call.
+- The solver, which gives his swaps and the hints, plays perfectly in any room of up to 26 tables, with any supply. Its margin is that of a search of every line, and its swap is legal and gets that margin. It passes up a tip only if taking one would do worse. The proof covers its memory of positions. The limit of 26 tables is checked on every call.
 - Any room that Pot luck deals can be won by the first waiter, by 1 to 4 tips with perfect play.
 
 **His explanations**
@@ -127,24 +127,28 @@ These hold for every board and every swap.
 - The review of a finished game adds up: the opening outlook, less the cost of the first waiter's slips, plus the cost of the other's, is the final margin.
 - Each better swap was legal at its moment, and keeps the outlook. It's only tested that it's the same one that Hint shows.
 - A slip is judged a turning point just when it changes the outlook among win, draw and loss.
-- There's a figure for each swap in which Spooner passed up a tip, and for no other. It's how much worse than best play the best swap that earned a tip would have done.
+- What taking a tip would have cost Spooner is worked out for each swap in which he passed one up, and for no other. The cost is how far his outlook would have dropped by the best swap that earned a tip.
 
 **Leaving a game**
 
-- The code that opens an evening or changes the opponent is never called until a check has said that the game may be left. For a game in progress, that check passes only if the question was accepted, and for any other game it always passes. It's only tested that the check is given the game on the screen, that "Leave" is the button that accepts, and that nothing else asks.
+- Choosing an evening or an opponent takes effect only after a check that the game may be left. A game in progress passes only if the question was accepted, and any other game always passes.
+- The check is made when you choose. So a pot luck that's still cooking replaces any swaps that you make meanwhile, without asking again.
+- It's only tested that the check is given the game on the screen, that "Leave" is the button that accepts, and that nothing else asks.
 
 **Ordering**
 
-- An order is taken just when it's two words of 3 to 10 letters from a to z, each with a vowel that isn't its first letter, and the new menu would repeat no sound and could make no screened word. So what's proved of the board holds with any order. Ignoring capitals and spaces is only tested.
-- An order replaces two words in a row with the ones that were typed, and changes no other word. It's only tested that those two are Table Two's.
-- An order leaves the evening's opening position, the game and the record of hints as they were. One that's refused leaves the menu as it was too. That no swap stands is checked on every call.
+- An order is taken just when it's a dish, and the new menu would repeat no sound and could make no screened word. A dish is two words of 3 to 10 letters from a to z. Each has an a, e, i, o or u, and doesn't begin with one.
+- An order puts its two words in place of two in a row on the menu, and changes no other word. What's proved of the board still holds.
+- An order leaves the evening's opening position, the game and the record of hints as they were. One that's refused leaves the menu as it was too.
+- It's checked on every call that the order pad is empty. It's only tested that the typed text is split into the right words, ignoring capitals and extra spaces, and that they end up at Table Two.
 
 **The drawing**
 
-- The middles of any two coins are placed at least 44 units apart, which is the room that each needs to be pressed. A coin with no such place would be left out. It's only tested that none is.
+- Any two coins are placed far enough apart to be pressed, with 44 units of the drawing between their middles. Measuring that distance is only tested.
+- It isn't proved that each tip has a coin. A coin with no room is left out, which happens in a few pot lucks (see REVIEWS.md). Its tip can still be taken by pressing the two words.
 - Given each shut loop's table, two at the same or neighboring tables get different color numbers. Finding the tables is only tested, and so is that the four styled colors are enough.
 
-The proofs stop at these values, before they're put into words or drawn. Apart from a few small helpers, they don't say that a call ends, or that it doesn't panic. So they don't say how quick the solver is, or that Pot luck ever finds a room.
+The proofs cover these figures and judgments, and not how the page words or draws them. Apart from a few small helpers, they don't say that a call ends, or that it doesn't panic. So they don't say how quick the solver is, or that Pot luck ever finds a room.
 
 ## What's only tested
 
@@ -155,7 +159,7 @@ The proofs stop at these values, before they're put into words or drawn. Apart f
 - Putting figures and judgments into sentences. On random games, each number that Spooner says, and whether he says "had to" or "passed up a tip," is compared with a separate count. Each word that a slip quotes is looked up on that moment's plates. Hints, previews, refusals and the review's first lines are tested by example.
 - That openings which are spelled differently also sound different, by a list of allowed spellings. That covers only the kitchen's dishes, so an order can put a k beside a c.
 - Which reason a refused order is given, its picture, how long an order lasts, that canceling changes nothing, and that the box works by keyboard and on a phone. That the widest orders stay on their plates, and leave room for the arrows.
-- That each tip has a coin, and that no coin's middle is on a word. In a crowded room, a coin's edge can overlap a plate.
+- That each tip has a coin, though the tests miss the few pot lucks where one doesn't. That no coin's middle is on a word. In a crowded room, a coin's edge can overlap a plate.
 - That the review on the screen is of the game on the screen, and goes when that changes. That "Play from here" rewinds to the moment before the slip, and earns no star. That the review works by keyboard and on a phone.
 - All that the page draws and does, including that Spooner makes the solver's swap, that wins and stars are saved, and that the question works by keyboard and on a phone. Page tests play whole evenings, and read back the scores, loops, arrows, order pad and explanations. No test listens to the chimes.
 
