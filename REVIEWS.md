@@ -29,3 +29,28 @@ README.md names each of these, so none counts as a bug.
 - Laying out over half a million random positions. None panicked, or put a coin's middle on a word.
 
 I didn't try another browser, a real phone's keyboard, or the chimes.
+
+## 2027-01-08, a second look, at 7cf9d7b
+
+I found no new bug. The code hasn't changed since the review above, so its bug and its questions are still open.
+
+### For the owner to decide
+
+README.md allows each of these, so neither counts as a bug.
+
+- **The kitchen's own dishes can make words that are close to the screened ones.** On Friday against Spooner, swap "spops" and "pesame," and after his turn "prumbo" and "cied." The order pad says "You made “cumbo” and “pried”." In the pot luck of seed 737, swapping "hutter" and "smaddock" makes "smutter." Six of the first 1,000 pot lucks are one swap from one of those two words.
+- **Start over is disabled just where it would bring the star back.** On Monday, restore "deep" and press Take back. The room looks new, but Start over is disabled and pressing Monday does nothing. A win from there without help earns a check and no star, and nothing warns of it. Start over is disabled after a hint before the first swap, too. Making any swap and then pressing Start over is a way round.
+
+### What I tried
+
+All in Chromium on the released page, except the last item.
+
+- **A browser that lets the page down.** Storage that's blocked or full, no sound, no workers, and a worker's script that's missing or is the wrong file. Monday could be won each time, and the page said when it couldn't save. If the request for that script never answers, Spooner was still waiting after 30 seconds.
+- **Screens.** A whole game and its review at ten sizes from 320 by 568 to 1920 by 1000, including phones on their side and tablets. High contrast, reduced motion, and freezing the tab during Spooner's turn.
+- **Input.** Where the focus goes when its button disappears, reaching the disabled order item by keyboard, Escape from the menu and the rules, dragging a selection out of the order box, and ordering while an input method is still composing. Double clicks and double taps on "Play from here" as the page moves under them.
+- **4,300 random presses, keys and turns of the screen,** through 88 ends of service. After each, the plates, tips, loops, supply, order pad and quoted words agreed, and nothing panicked.
+- **Presses that could go astray.** In about 12,000 positions from the seven nights, half with a very wide order, no coin or other plate took a press on the middle of a letter, and no coin's preview moved the room.
+- **The chimes,** by counting their tones. There's one for each tip and one for a swap without a tip, and none when they're off.
+- **In tests that I didn't keep.** The kitchen found dishes for 6,000 plans. The costliest of 1,200 pot lucks, seed 688, took 2.5 seconds on the page. In 10,500 random games, laid out both ways, every tip had its coin. In 2,000 sloppy games on Saturday and in pot lucks, Spooner explained each tip that he passed up just once.
+
+I didn't try another browser, a real phone or a screen reader, and I didn't hear the chimes.
