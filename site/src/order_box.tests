@@ -116,6 +116,7 @@ test "a refused order says why, keeps its text and changes nothing, and Escape c
     ("turkey toast", "different sounds"),
     ("mushy peas", "already has the opening sound “m”"),
     ("cheese jumplings", "could make a rude word"),
+    ("pitta shawarma", "could make a rude word"),
   ]
   for (text, why) in cases {
     tab.type("Dish", text)

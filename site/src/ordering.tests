@@ -55,6 +55,21 @@ test "an order that could put a rude word on a plate is refused" {
   expect take_order(Night.monday.evening(), text) fails :clash(:rude_word)
 }
 
+test "an innocent order that would be served as an obscenity is refused" {
+  (night, text) = each(
+    (Night.monday, "pitta shawarma"),
+    (Night.monday, "wild shank"),
+    (Night.monday, "tuck fish"),
+    (Night.wednesday, "crispy duck"),
+    (Night.friday, "figgy pudding"),
+  )
+  expect take_order(night.evening(), text) fails :clash(:rude_word)
+}
+
+test "Tuesday has no w, so it takes a lamb shank" {
+  expect plates(take_order(Night.tuesday.evening(), "lamb shank"))[3..5] == ["shamb", "frank"]
+}
+
 test "the dish that's being replaced clashes with nothing" {
   venison = take_order(Night.monday.evening(), "venison chili")
   expect take_order(venison, "pear vol").menu.dishes[1].name == "pear vol"
