@@ -1,6 +1,7 @@
 import random
 import ./game { Game }
 import ./kitchen { Evening }
+import ./menu { Word }
 import ./opponent { Opponent }
 import ./room { Room }
 import ./service { Service, Swap }
@@ -24,6 +25,17 @@ pub fn Deal.evening(self) -> Evening {
       kitchen.cook(kitchen.random_plan(edit rng), seed)
     }
   }
+}
+
+// This is the owner's list. It's kept apart from the page's, so that a slip in that one shows.
+pub const screened: List<Text> = [
+  "penis", "slut", "spaz", "cump", "fuck", "shit", "cunt", "twat", "wank", "piss", "fagg", "nigg",
+]
+
+// Puts each of these words' sounds on each of their endings, and lists the words that are rude.
+pub fn rude_words(words: [Word]) -> List<Text> {
+  made = words.flat_map(one => words.map(other => one.sound + other.ending))
+  made.filter(word => screened.any(rude => word.starts_with(rude)))
 }
 
 // Makes the legal swap that each number picks, until the numbers or the service end.

@@ -1,4 +1,4 @@
-import ./helpers { Deal }
+import ./helpers { Deal, rude_words }
 
 test "each table is one loop, and the slip runs two of them together" {
   evening = cook(Plan { sizes: [3, 2, 2, 2], slip: Swap { a: 2, b: 4 }, swaps: 9 }, 1)
@@ -34,18 +34,12 @@ test "two swaps put nothing rude on a plate" {
   }
 }
 
-// Puts each of a menu's sounds on each of its endings, and lists the words that are rude.
-fn rude_words(orders: Menu) -> List<Text> {
-  made = orders.words.flat_map(one => orders.words.map(other => one.sound + other.ending))
-  made.filter(word => ["penis", "slut", "spaz", "cump"].any(rude => word.starts_with(rude)))
-}
-
 test "no sound and ending on a menu make a rude word" (deal: Deal) {
-  expect rude_words(deal.evening().menu) == []
+  expect rude_words(deal.evening().menu.words) == []
 }
 
 test "none of the first 200 pot lucks can make a rude word" {
   set_time_limit(5m)
   seeds = List.filled_by(200, seed => seed)
-  expect seeds.filter(seed => not rude_words(pot_luck(seed).menu).is_empty()) == []
+  expect seeds.filter(seed => not rude_words(pot_luck(seed).menu.words).is_empty()) == []
 }

@@ -1,3 +1,5 @@
+import ./helpers { rude_words, screened }
+
 // Each of these is said differently, so two words that are spelled apart also sound apart. That's
 // why there's no "k" or "ph".
 const spellings =
@@ -36,6 +38,13 @@ test "two dishes that could make a rude word don't share a menu, whichever comes
   (first, second) = each((one, other), (other, one))
   menu = Menu {}.with_dish(Dish { name: first, picture: "" }) else panic("the menu is empty")
   expect menu.with_dish(Dish { name: second, picture: "" }) is none
+}
+
+// So the rest of the screen turns no dish away, and has no say in a night or a pot luck.
+test "the kitchen's dishes can make only three of the screened beginnings" {
+  made = rude_words((dishes + [the_usual]).flat_map(dish => dish.words()))
+  expect screened.filter(rude => made.any(word => word.starts_with(rude)))
+    == ["slut", "spaz", "cump"]
 }
 
 test "every dish can share a menu with the pork chops" {

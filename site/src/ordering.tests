@@ -1,4 +1,4 @@
-import ./helpers { Deal }
+import ./helpers { Deal, rude_words, screened }
 import ./menu { Dish }
 import ./week { Night }
 
@@ -80,6 +80,25 @@ test "ordering pork chops brings back the usual evening" (deal: Deal) {
   expect take_order(take_order(usual, "cheese pie"), " Pork CHOPS") == usual
 }
 
+// The order brings a screened word whole, or both halves, or one half for another table's other.
+test "no order that's taken lets a swap make a screened word" (deal: Deal) {
+  usual = deal.evening()
+  for rude in screened {
+    Word { sound, ending } = split_word(rude)
+    for (one, other) in [
+      ("{rude}y", "zzozz"),
+      ("{sound}ozz", "zz{ending}y"),
+      ("zvozz", "zz{ending}y"),
+      ("{sound}ozz", "zzozz"),
+    ] {
+      for text in ["{one} {other}", "{other} {one}"] {
+        taken = take_order(usual, text) catch _ { continue }
+        expect rude_words(taken.menu.words) == []
+      }
+    }
+  }
+}
+
 type Sound = b | c | ch | m | p | sl | sp | t | w | zz
 type Ending = ango | azzle | enison | umplings | urkey | utter
 
@@ -97,8 +116,7 @@ test "an order is taken just when its menu has no repeated sound and nothing rud
     else => word
   })
 
-  made = wanted.flat_map(one => wanted.map(other => one.sound + other.ending))
-  is_rude = made.any(word => ["penis", "slut", "spaz", "cump"].any(rude => word.starts_with(rude)))
+  is_rude = not rude_words(wanted).is_empty()
   has_repeat = Set.of(wanted.map(word => word.sound)).size < wanted.size
 
   text = "{ordered[0].text()} {ordered[1].text()}"
