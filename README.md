@@ -15,7 +15,7 @@ The brief left these open, and the owner has settled them.
 
 **The menu is polite**
 
-- No sound on a menu, put on any ending on that menu, makes a word that begins with "penis," "slut," "spaz" or "cump." That screen is a short list, and no promise about other words.
+- No sound on a menu, put on any ending on that menu, makes a word that begins with "penis," "slut," "spaz," "cump," "fuck," "shit," "cunt," "twat," "wank," "piss," "fagg" or "nigg." An order that would allow one is refused. That screen is a short list, and no promise about other words. "Cumbo" and "smutter" aren't screened.
 
 **Spooner explains shutting a loop**
 
@@ -94,7 +94,7 @@ These hold for every board and every swap. A "sound" is the letters before a wor
 **The board**
 
 - No sound is repeated, lost or made up, and no two words on a menu open with the same one. If the menu has a word for each place, each of its sounds is served once.
-- No sound on a menu, put on any of its endings, makes a word that begins with one of the four screened beginnings, so no plate shows one. An order can still make other rude words.
+- No sound on a menu, put on any of its endings, makes a word that begins with one of the screened beginnings, so no plate shows one. An order can still make other rude words.
 - Every swap splits one loop or joins two. The two parts have just the words of the whole, and no other loop changes.
 - Each garbled word is in just one of the listed loops.
 - Tables are neighbors just when they're side by side in a row, or one is straight behind the other.

@@ -17,7 +17,9 @@ spec fn is_cut_at_first_vowel(word: Word) -> Bool {
 pub spec fn is_vowel(letter: u8) -> Bool { letter is 'a' | 'e' | 'i' | 'o' | 'u' }
 
 // This is a short list, and no promise about other words.
-const rude_beginnings: List<Text> = ["penis", "slut", "spaz", "cump"]
+const rude_beginnings: List<Text> = [
+  "penis", "slut", "spaz", "cump", "fuck", "shit", "cunt", "twat", "wank", "piss", "fagg", "nigg",
+]
 
 spec fn is_polite(word: Word) -> Bool {
   every beginning in rude_beginnings { not word.text().starts_with(beginning) }
