@@ -1,7 +1,7 @@
 import test_tabs { BrowserTab, becomes_true, css, open_blank_tab, open_tab, wait }
 import ./page_helpers {
-  choose_option, go_over_the_game, is_asking, loops, order, plate, play_out, press_pot_luck, prompt,
-  restore, score, swap,
+  choose_option, go_over_the_game, hint, is_asking, loops, order, plate, play_out, press_pot_luck,
+  prompt, restore, score, swap,
 }
 
 with test_tabs
@@ -33,12 +33,6 @@ fn can_order(tab: BrowserTab) -> Bool {
   is_disabled = tab.is_disabled("Order for Table Two")
   tab.press("escape")
   not is_disabled
-}
-
-fn hint(tab: BrowserTab) -> Text {
-  tab.click("Hint")
-  expect becomes_true(30s, () => prompt(tab).starts_with("Try"))
-  prompt(tab)
 }
 
 fn wait_for_pot_luck(tab: BrowserTab) {

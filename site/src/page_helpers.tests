@@ -41,6 +41,12 @@ pub fn score(tab: BrowserTab) -> Text { tab.texts(css(".tips, .swaps-left")).joi
 
 pub fn loops(tab: BrowserTab) -> Text { tab.texts(css(".loops li")).join(", ") }
 
+pub fn hint(tab: BrowserTab) -> Text {
+  tab.click("Hint")
+  expect becomes_true(30s, () => prompt(tab).starts_with("Try"))
+  prompt(tab)
+}
+
 pub fn wait_for_spooner(tab: BrowserTab) {
   expect prompt(tab) == "Monsieur Spooner is serving…"
   expect becomes_true(30s, () => prompt(tab) != "Monsieur Spooner is serving…")
@@ -68,9 +74,7 @@ pub fn follow_the_hints(tab: BrowserTab) {
       continue
     }
 
-    tab.click("Hint")
-    expect becomes_true(30s, () => prompt(tab).starts_with("Try"))
-    pieces = prompt(tab).replace("“", "|").replace("”", "|")
+    pieces = hint(tab).replace("“", "|").replace("”", "|")
     words = pieces.split('|').list()
     swap(tab, words[1], words[3])
   }

@@ -1,7 +1,7 @@
 import test_tabs { BrowserTab, becomes_true, css, open_blank_tab, open_tab, wait }
 import ./page_helpers {
-  choose_by_label, choose_option, is_asking, open_the_pork_chops, plate, press_pot_luck, restore,
-  score, win_monday,
+  choose_by_label, choose_option, hint, is_asking, open_the_pork_chops, plate, press_pot_luck,
+  restore, score, win_monday,
 }
 
 with test_tabs
@@ -195,4 +195,33 @@ test "on a phone the question fits, and is answered by touch" {
   tab.tap("Tuesday")
   tab.tap("Leave")
   expect chosen(tab) == "Tue against Spooner"
+}
+
+test "Start over brings back the star after the only swap is taken back" {
+  tab = open_tab("/")
+  expect tab.is_disabled("Start over")
+  restore(tab, "deep")
+  tab.click("Take back")
+  expect tab.is_enabled("Start over")
+  tab.click("Start over")
+  expect tab.is_disabled("Start over")
+  win_monday(tab)
+  expect tab.is_visible("You win, 10 to 6") and tab.is_visible("Monday, starred")
+}
+
+test "Start over clears a hint before the first swap, and keeps the order" {
+  tab = open_tab("/")
+  page_helpers.order(tab, "turkey jelly")
+  expect tab.is_disabled("Start over")
+  _ = hint(tab)
+  expect tab.is_enabled("Start over") and tab.count(css(".hinted")) == 2
+  tab.click("Start over")
+  expect tab.is_disabled("Start over") and tab.count(css(".hinted")) == 0
+  expect tab.is_visible("jurkey, Table Two") and tab.is_visible("telly, Table Two")
+
+  restore(tab, "deep")
+  tab.click("Take back")
+  tab.click("Tuesday")
+  expect not is_asking(tab) and chosen(tab) == "Tue against Spooner"
+  expect tab.is_disabled("Start over")
 }

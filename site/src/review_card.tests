@@ -137,6 +137,7 @@ test "passing up a tip is no slip if it keeps the outlook" {
   // No swap stands after this, so there's no game to ask about.
   tab.click("Play from here")
   expect score(tab) == "0 tips, 0 tips, 18 swaps left" and tab.is_visible("Monday, starred")
+  expect tab.is_enabled("Start over")
   tab.click("Tuesday")
   expect tab.is_visible("Tuesday night")
 }
