@@ -225,3 +225,45 @@ test "Start over clears a hint before the first swap, and keeps the order" {
   expect not is_asking(tab) and chosen(tab) == "Tue against Spooner"
   expect tab.is_disabled("Start over")
 }
+
+type Press = coin | hint | take_back | start_over | escape | order | other_opponent | other_night
+type Presses = List<Press> where it.size <= 10
+
+test "Start over is available just when the game has a swap or has had help" (presses: Presses) {
+  set_time_limit(120s)
+  tab = open_tab("/")
+  var is_helped = false
+  for pressed in presses {
+    has_a_swap = tab.count(css(".line")) > 0
+    match pressed {
+      :coin if tab.count(css(".coin")) > 0 => tab.click(css(".coin:last-of-type"))
+      :hint if tab.is_enabled("Hint") => {
+        _ = hint(tab)
+        is_helped = true
+      }
+      :take_back if has_a_swap => {
+        tab.click("Take back")
+        is_helped = true
+      }
+      :start_over if has_a_swap or is_helped => {
+        tab.click("Start over")
+        is_helped = false
+      }
+      :escape => tab.press("escape")
+      :order if not has_a_swap => page_helpers.order(tab, "cheese pie")
+      :other_opponent | :other_night => {
+        choose_by_label(tab, match (pressed, chosen(tab).ends_with("Red")) {
+          (:other_opponent, true) => "Play Spooner"
+          (:other_opponent, false) => "Play a friend"
+          else => if chosen(tab).starts_with("Mon") { "Tuesday" } else { "Monday" }
+        })
+
+        if is_asking(tab) { tab.click("Leave") }
+        is_helped = false
+      }
+      else => continue
+    }
+
+    expect tab.is_enabled("Start over") == (tab.count(css(".line")) > 0 or is_helped)
+  }
+}
