@@ -62,7 +62,7 @@ The owner hasn't yet settled these:
 
 - Shut loops at the same or neighboring tables differ in color.
 - A reload ends the game.
-- Start over clears the record of hints, so a replay without help earns a star.
+- Start over clears the record of help, so a replay without any earns a star. It's available whenever the game has a swap, or has had a hint, a Take back or "Play from here," on any evening and against either opponent. It's disabled only in a game with none of these.
 - A sound is its letters, so a moved c or g may read softly.
 
 ## Playing
@@ -161,6 +161,7 @@ The proofs cover these figures and judgments, and not how the page words or draw
 - Which reason a refused order is given, its picture, how long an order lasts, that canceling changes nothing, and that the box works by keyboard and on a phone. That the widest orders stay on their plates, and leave room for the arrows.
 - That each tip has a coin, though the tests miss the few pot lucks where one doesn't. That no coin's middle is on a word. In a crowded room, a coin's edge can overlap a plate.
 - That the review on the screen is of the game on the screen, and goes when that changes. That "Play from here" rewinds to the moment before the slip, and earns no star. That the review works by keyboard and on a phone.
+- That Start over is available just when the game has a swap or has had help, and that it brings the star back within reach.
 - All that the page draws and does, including that Spooner makes the solver's swap, that wins and stars are saved, and that the question works by keyboard and on a phone. Page tests play whole evenings, and read back the scores, loops, arrows, order pad and explanations. No test listens to the chimes.
 
 ## The code

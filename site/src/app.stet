@@ -82,7 +82,7 @@ view Actions() {
     <button disabled={play.game.swaps_made() == 0} on.click={play.take_back()}>
       <Icon name={icons.undo_2}/>"Take back"
     </button>
-    <button disabled={play.game.swaps_made() == 0} on.click={play.start_over()}>
+    <button disabled={not play.can_start_over} on.click={play.start_over()}>
       <Icon name={icons.rotate_ccw}/>"Start over"
     </button>
   </div>

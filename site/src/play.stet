@@ -130,6 +130,9 @@ pub fn play_from(moment: Int) {
   forget_position()
 }
 
+// A room can look new though help has ruled out its star.
+pub live can_start_over = @game.swaps_made() > 0 or @had_help
+
 pub fn start_over() {
   @game = Game(@evening.start)
   @had_help = false
