@@ -1,3 +1,4 @@
+import random
 import test_tabs { BrowserTab, becomes_true, css, open_blank_tab, open_tab, wait }
 import ./page_helpers {
   choose_by_label, choose_option, hint, is_asking, open_the_pork_chops, plate, press_pot_luck,
@@ -227,13 +228,13 @@ test "Start over clears a hint before the first swap, and keeps the order" {
 }
 
 type Press = coin | hint | take_back | start_over | escape | order | other_opponent | other_night
-type Presses = List<Press> where it.size <= 10
 
-test "Start over is available just when the game has a swap or has had help" (presses: Presses) {
-  set_time_limit(120s)
+test "Start over is available just when the game has a swap or has had help" {
+  set_time_limit(5m)
   tab = open_tab("/")
-  var is_helped = false
-  for pressed in presses {
+  var is_helped = false, rng = random.new(1)
+  for _ in 0..300 {
+    pressed = Press.all[rng.below(Press.all.size)]
     has_a_swap = tab.count(css(".line")) > 0
     match pressed {
       :coin if tab.count(css(".coin")) > 0 => tab.click(css(".coin:last-of-type"))
