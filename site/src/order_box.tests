@@ -109,6 +109,7 @@ test "a refused order says why, keeps its text and changes nothing, and Escape c
     ("turkey why", "second word needs an a, e, i, o or u"),
     ("turkey toast", "different sounds"),
     ("mushy peas", "already has the opening sound “m”"),
+    ("kale pie", "already has the opening sound “c”, and “k” counts as the same"),
     ("cheese jumplings", "could make a rude word"),
     ("pitta shawarma", "could make a rude word"),
   ]

@@ -7,6 +7,11 @@ fn plates(evening: Evening) -> List<Text> {
   List.filled_by(board.size(), word => evening.menu.as_served(board, word).text())
 }
 
+fn why_refused(night: Night, text: Str) -> Text? {
+  _ = take_order(night.evening(), text) catch refusal { return refusal.sentence() }
+  none
+}
+
 test "an order takes the pork chops' place, whatever its capitals and spaces" {
   monday = Night.monday.evening()
   ordered = take_order(monday, each("jumbo waffles", "  Jumbo   WAFFLES ", "jumbo\twaffles"))
@@ -41,12 +46,7 @@ test "each refusal says why" {
       "Another table's dish already has the opening sound “fl”, and each can appear only once.",
     ),
   )
-  _ = take_order(Night.monday.evening(), text) catch refusal {
-    expect refusal.sentence() == why
-    return
-  }
-
-  panic("the order was taken")
+  expect why_refused(:monday, text) == why
 }
 
 // These are rude as typed, between their own words, by Monday's c, and on Monday's "uttered".
@@ -68,6 +68,34 @@ test "an innocent order that would be served as an obscenity is refused" {
 
 test "Tuesday has no w, so it takes a lamb shank" {
   expect plates(take_order(Night.tuesday.evening(), "lamb shank"))[3..5] == ["shamb", "frank"]
+}
+
+test "a sound in another spelling is refused, and the sentence gives both" {
+  (night, text, one, other) = each(
+    (Night.monday, "kale pie", "k", "c"),
+    (Night.monday, "quail pie", "q", "c"),
+    (Night.monday, "krill pie", "kr", "cr"),
+    (Night.monday, "turkey phlan", "phl", "fl"),
+    (Night.wednesday, "pho wontons", "ph", "f"),
+  )
+  expect why_refused(night, text)
+    == "Another table's dish already has the opening sound “{other}”, and “{one}” counts as the same."
+}
+
+test "an order's own two words can't spell one sound in two ways" {
+  (night, text, one, other) = each(
+    (Night.monday, "white wine", "wh", "w"),
+    (Night.wednesday, "kale curry", "k", "c"),
+    (Night.wednesday, "quail kebab", "q", "k"),
+  )
+  expect why_refused(night, text)
+    == "The two words have to open with different sounds, and “{one}” and “{other}” count as the same."
+}
+
+test "plates keep the letters that were typed" {
+  expect plates(take_order(Night.monday.evening(), "pho wontons"))[4..6] == ["wo", "phontons"]
+  expect plates(take_order(Night.wednesday.evening(), "kale pie"))[3..5] == ["pale", "kie"]
+  expect plates(take_order(Night.wednesday.evening(), "quail pie"))[3..5] == ["puail", "qie"]
 }
 
 test "the dish that's being replaced clashes with nothing" {
