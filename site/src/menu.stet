@@ -7,6 +7,13 @@ pub data Word { sound: Text, ending: Text }
 
 pub fn Word.text(self) -> Text { @sound + @ending }
 
+// Spelling can't settle every sound, so this is all that's done before two openings are compared.
+pub fn respelled(sound: Str) -> Text {
+  sound.replace("k", "c").replace("q", "c").replace("ph", "f").replace("wh", "w")
+}
+
+fn open_alike(one: Word, other: Word) -> Bool { respelled(one.sound) == respelled(other.sound) }
+
 // The sound is all of the letters before the word's first vowel.
 spec fn is_cut_at_first_vowel(word: Word) -> Bool {
   (every letter in word.sound.bytes { not is_vowel(letter) })
@@ -59,7 +66,7 @@ pub type Menu { pub readonly dishes: List<Dish> = [], pub readonly words: List<W
   claim every word in @words { is_cut_at_first_vowel(word) }
   // No two words open with the same sound, so each sound has just one home.
   claim every later in 0..@words.size {
-    every earlier in 0..later { @words[earlier].sound != @words[later].sound }
+    every earlier in 0..later { not open_alike(@words[earlier], @words[later]) }
   }
   // Any sound can land on any ending.
   claim every one in @words {
@@ -106,7 +113,7 @@ pub type Clash = same_sound | sound_taken(Text) | rude_word
 
 pub spec fn repeats_a_sound(words: [Word]) -> Bool {
   any later in 0..words.size {
-    any earlier in 0..later { words[earlier].sound == words[later].sound }
+    any earlier in 0..later { open_alike(words[earlier], words[later]) }
   }
 }
 

@@ -10,6 +10,18 @@ const risky_endings = "ag ank ap ape art ew ick ig iger ike imp ink iple iss it 
 
 expect split_word("strawberry") == Word { sound: "str", ending: "awberry" }
 
+test respelled {
+  "k"   => "c"
+  "sq"  => "sc"
+  "skr" => "scr"
+  "kh"  => "ch"
+  "phl" => "fl"
+  "sph" => "sf"
+  "wh"  => "w"
+  "p"   => "p"
+  "thw" => "thw"
+}
+
 test "every dish can be garbled, read aloud and served in polite company" {
   for dish in dishes + [the_usual] {
     expect Menu {}.with_dish(dish) is not none

@@ -127,8 +127,17 @@ test "no order that's taken lets a swap make a screened word" (deal: Deal) {
   }
 }
 
-type Sound = b | c | ch | m | p | sl | sp | t | w | zz
+type Sound = b | c | ch | cr | f | k | kr | m | p | ph | q | sk | sl | sp | sq | t | w | wh | zz
 type Ending = ango | azzle | enison | umplings | urkey | utter
+
+table as_heard(sound: Str) -> Str {
+  "k" or "q"   => "c"
+  "kr"         => "cr"
+  "sk" or "sq" => "sc"
+  "ph"         => "f"
+  "wh"         => "w"
+  else         => sound
+}
 
 test "an order is taken just when its menu has no repeated sound and nothing rude" (
   deal: Deal,
@@ -145,7 +154,7 @@ test "an order is taken just when its menu has no repeated sound and nothing rud
   })
 
   is_rude = not rude_words(wanted).is_empty()
-  has_repeat = Set.of(wanted.map(word => word.sound)).size < wanted.size
+  has_repeat = Set.of(wanted.map(word => "{as_heard(word.sound)}")).size < wanted.size
 
   text = "{ordered[0].text()} {ordered[1].text()}"
   if is_rude or has_repeat {
