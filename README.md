@@ -17,6 +17,12 @@ The brief left these open, and the owner has settled them.
 
 - No sound on a menu, put on any ending on that menu, makes a word that begins with "penis," "slut," "spaz," "cump," "fuck," "shit," "cunt," "twat," "wank," "piss," "fagg" or "nigg." An order that would allow one is refused. That screen is a short list, and no promise about other words. "Cumbo" and "smutter" aren't screened.
 
+**Each sound appears once**
+
+- When openings are compared, k and q count as c, ph as f, and wh as w. So "kr" is "cr," and "sq" is "sk." That applies between an order's two words too.
+- An order that repeats a sound in another spelling is refused, with a sentence that gives both spellings. Plates keep the letters that were typed, and a q moves without its u.
+- Spelling can't settle every sound, and the rule goes no further. "Knish" and "noodles" count as different, as do "celery" and "soup," while "celery" and "kale" count as the same. The polite screen goes by the letters as typed.
+
 **Spooner explains shutting a loop**
 
 - It's a sacrifice when a tip was showing and his swap leaves you no open loop. He names the loop that he split and its two shut parts, the shorter first. He explains it when he does the others, and in order among them.
@@ -89,7 +95,7 @@ The brief left these open:
 
 ## What's proved
 
-These hold for every board and every swap. A "sound" is the letters before a word's first a, e, i, o or u, so k and c count as different.
+These hold for every board and every swap. A "sound" is the letters before a word's first a, e, i, o or u. Two are the same if they match once k and q are read as c, ph as f, and wh as w. That respelling is only tested.
 
 **The board**
 
@@ -157,8 +163,8 @@ The proofs cover these figures and judgments, and not how the page words or draw
 - How the kitchen shuffles, and that it finds a menu with a word for each place. Four things rest on its shuffle, and are tested on the nights and in pot lucks: that a shut loop stays at one table, that the house rules never end an evening while two garbled words are neighbors, the reason that's given when a word can't be picked, and that when you "had to" open a loop, no swap would have opened none.
 - That once Spooner has passed up a tip, service never ends before your turn does, which would leave it unexplained.
 - Putting figures and judgments into sentences. On random games, each number that Spooner says, and whether he says "had to" or "passed up a tip," is compared with a separate count. Each word that a slip quotes is looked up on that moment's plates. Hints, previews, refusals and the review's first lines are tested by example.
-- That openings which are spelled differently also sound different, by a list of allowed spellings. That covers only the kitchen's dishes, so an order can put a k beside a c.
-- Which reason a refused order is given, its picture, how long an order lasts, that canceling changes nothing, and that the box works by keyboard and on a phone. That the widest orders stay on their plates, and leave room for the arrows.
+- That openings which are spelled differently also sound different, by a list of allowed spellings. That covers only the kitchen's dishes, so an order can put a kn beside an n.
+- Which reason a refused order is given, the spellings that it quotes, an order's picture, how long an order lasts, that canceling changes nothing, and that the box works by keyboard and on a phone. That the widest orders stay on their plates, and leave room for the arrows.
 - That each tip has a coin, though the tests miss the few pot lucks where one doesn't. That no coin's middle is on a word. In a crowded room, a coin's edge can overlap a plate.
 - That the review on the screen is of the game on the screen, and goes when that changes. That "Play from here" rewinds to the moment before the slip, and earns no star. That the review works by keyboard and on a phone.
 - That Start over is available just when the game has a swap or has had help, and that it brings the star back within reach.

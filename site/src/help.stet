@@ -68,6 +68,7 @@ view Rules() {
     "While the order pad is empty, choose "<b>"Order for Table Two"</b>" under Options. "
     "A dish is two words of 3 to 10 letters, each with an a, e, i, o or u, but not as its first letter. "
     "Their opening sounds have to differ from each other and from the other tables', and no swap may make a rude word. "
+    "When sounds are compared, k and q count as c, ph as f, and wh as w. "
     "It's the same puzzle, and you can still earn a star. "
     "The order lasts until you open another evening or reload."
   </p>

@@ -8,7 +8,7 @@ pub data Word { sound: Text, ending: Text }
 pub fn Word.text(self) -> Text { @sound + @ending }
 
 // Spelling can't settle every sound, so this is all that's done before two openings are compared.
-pub fn respelled(sound: Str) -> Text {
+fn respelled(sound: Str) -> Text {
   sound.replace("k", "c").replace("q", "c").replace("ph", "f").replace("wh", "w")
 }
 
@@ -29,11 +29,15 @@ const rude_beginnings: List<Text> = [
 ]
 
 spec fn is_polite(word: Word) -> Bool {
+  opaque
+
   every beginning in rude_beginnings { not word.text().starts_with(beginning) }
 }
 
 // Whether one word's sound would be rude on the other's ending.
 fn makes_rude(one: Word, other: Word) -> Bool {
+  claim result == not is_polite(Word { sound: one.sound, ending: other.ending })
+
   served = one.sound + other.ending
   rude_beginnings.any(beginning => served.starts_with(beginning))
 }
@@ -90,7 +94,7 @@ pub proof fn each_sound_is_served_once(menu: Menu, board: Board, word: Int, othe
     menu.as_served(board, plate).sound == menu.words[word].sound
   }
 
-  claim (served.sound == menu.as_served(board, other).sound) == (word == other)
+  claim open_alike(served, menu.as_served(board, other)) == (word == other)
   claim (served == menu.words[word]) == board.is_restored(word)
 }
 
@@ -98,7 +102,7 @@ pub proof fn each_sound_is_served_once(menu: Menu, board: Board, word: Int, othe
 fn Menu.with_dish(self, dish: Dish) -> Menu? {
   var longer = self
   for word in dish.words() {
-    if longer.words.any(other => other.sound == word.sound) { return none }
+    if longer.words.any(other => open_alike(other, word)) { return none }
     words = longer.words + [word]
     if words.any(other => makes_rude(word, other) or makes_rude(other, word)) { return none }
     longer = Menu { dishes: longer.dishes, words }
@@ -108,8 +112,11 @@ fn Menu.with_dish(self, dish: Dish) -> Menu? {
   longer
 }
 
-// Why an order can't go on a menu.
-pub type Clash = same_sound | sound_taken(Text) | rude_word
+// Why an order can't go on a menu. A sound that's repeated is given as each word spells it.
+pub type Clash =
+  | same_sound(first: Text, second: Text)
+  | sound_taken(ordered: Text, taken: Text)
+  | rude_word
 
 pub spec fn repeats_a_sound(words: [Word]) -> Bool {
   any later in 0..words.size {
@@ -140,10 +147,12 @@ pub fn Menu.with_order(self, at: Size, first: Word, second: Word) -> Menu {
     every table, dish in @dishes { table == 1 or result.dishes[table] == dish }
   }
 
-  if first.sound == second.sound { fail Clash.same_sound }
+  if open_alike(first, second) { fail Clash.same_sound(first.sound, second.sound) }
   words = @words[..at] + [first, second] + @words[at + 2..]
   for later, word in words {
-    if words[..later].any(other => other.sound == word.sound) { fail Clash.sound_taken(word.sound) }
+    earlier = words[..later].first_where(other => open_alike(other, word)) else continue
+    (ordered, taken) = if later < at + 2 { (word, earlier) } else { (earlier, word) }
+    fail Clash.sound_taken(ordered.sound, taken.sound)
   }
 
   if words.any(one => words.any(other => makes_rude(one, other))) { fail Clash.rude_word }

@@ -74,14 +74,21 @@ spec fn can_share_a_menu(words: [Word]) -> Bool {
   not repeats_a_sound(words) and not could_be_rude(words)
 }
 
-// What was typed is on no plate, so this doesn't quote it.
+// What was typed is on no plate, so this doesn't quote its words.
 pub fn Refusal.sentence(self) -> Text {
   match self {
     :not_two_words => "A dish has to be two words."
     :flawed(place, flaw) => "The {place.name} word {flaw.complaint}."
-    :clash(:same_sound) => "The two words have to open with different sounds."
-    :clash(:sound_taken(sound)) =>
-      "Another table's dish already has the opening sound “{sound}”, and each can appear only once."
+    :clash(:same_sound(first, second)) => {
+      rule = "The two words have to open with different sounds"
+      if first == second { return "{rule}." }
+      "{rule}, and “{first}” and “{second}” count as the same."
+    }
+    :clash(:sound_taken(ordered, taken)) => {
+      clash = "Another table's dish already has the opening sound “{taken}”"
+      if ordered == taken { return "{clash}, and each can appear only once." }
+      "{clash}, and “{ordered}” counts as the same."
+    }
     :clash(:rude_word) => "With that dish on this menu, a swap could make a rude word."
   }
 }
