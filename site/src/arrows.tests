@@ -56,6 +56,45 @@ test "a coin leaves room for one on a shorter arrow" {
   expect_a_clear_coin_for_each_tip(evening, played(evening.start, [swap]), false)
 }
 
+// Makes each of these swaps, which name two plates as they read at the time.
+fn after_swapping(evening: Evening, swaps: [Str]) -> Service {
+  var now = copy evening.start
+  for swap in swaps {
+    plates =
+      List.filled_by(now.board.size(), word => evening.menu.as_served(now.board, word).text())
+    words =
+      swap.split(' ').list().map(name => plates.find(name) else panic("no plate reads {name}"))
+    now = played(now, [(words[0], words[1])])
+  }
+
+  now
+}
+
+// Lists the word that each coin restores.
+fn coin_words(evening: Evening, now: Service, is_upright: Bool) -> List<Text> {
+  plan = FloorPlan(evening.menu, now, is_upright)
+  coins = place_coins(plan, now, route_all(plan, now))
+  coins.map(coin => evening.menu.words[coin.to].text()).sorted()
+}
+
+test "on an upright screen, a short arrow has a coin though a longer one passes it" {
+  set_time_limit(120s)
+  evening = kitchen.pot_luck(each(7388, 12457))
+  now = after_swapping(evening, ["glalmon tack"])
+  expect coin_words(evening, now, true) == ["beans", "glazed", "smoked", "turtle"]
+  expect_a_clear_coin_for_each_tip(evening, now, true)
+}
+
+test "on a wide screen, four tips that are close together have four coins" {
+  set_time_limit(120s)
+  evening = kitchen.pot_luck(846228)
+  now = after_swapping(evening, [
+    "nesame stumplings", "doodles numplings", "stesame seamed", "grawns meamy", "jilled rushroom",
+  ])
+  expect coin_words(evening, now, false) == ["grilled", "jumbo", "mushroom", "risotto"]
+  expect_a_clear_coin_for_each_tip(evening, now, false)
+}
+
 // An order's sound can be nine letters long, and so can its ending.
 table Mouthful | dish: Str {
   real         | "rhythmical schnitzels"
