@@ -1,7 +1,7 @@
 // Routes an arrow from each misplaced sound to its home, around whatever is in the way.
 import ./floor_plan { FloorPlan, table_radius }
 import ./geometry { Area, Point }
-import ./service { Service, Swap }
+import ./service { Service, Swap, is_legal }
 
 // An arrow is an arc, which may bend by any of these angles.
 const bends = [20.0, 35.0, 50.0, 62.0, 75.0, 88.0, 6.0, -12.0, -25.0, -40.0, -55.0, -70.0, -85.0]
@@ -24,7 +24,7 @@ pub fn Arrow.head(self) -> Text {
   "translate({@tip().text()}) rotate({heading.to_fixed(0)})"
 }
 
-pub fn route_all(plan: FloorPlan, now: Service) -> List<Arrow> {
+fn route_all(plan: FloorPlan, now: Service) -> List<Arrow> {
   var routed = List<Arrow>()
   for from, to in now.board.sounds {
     if from == to { continue }
@@ -45,13 +45,51 @@ pub fn route_all(plan: FloorPlan, now: Service) -> List<Arrow> {
 // A coin lies on each arrow that offers a tip, while there's a swap left to take it with.
 pub data Coin { from: Int, to: Int, tips: Int, center: Point }
 
-// Puts each coin as near the middle of its arrow as it can be without covering anything.
-pub fn place_coins(plan: FloorPlan, now: Service, routed: [Arrow]) -> List<Coin> {
-  // A press on one coin never takes another.
-  claim every later in 0..result.size {
-    every earlier in 0..later { are_apart(result[earlier].center, result[later].center) }
+pub fn Coin.swap(self) -> Swap { Swap { a: @to, b: @from } }
+
+pub data Layout { arrows: List<Arrow>, coins: List<Coin> }
+
+spec fn takes(coin: Coin, swap: Swap) -> Bool {
+  coin.swap() == swap or coin.swap() == Swap { a: swap.b, b: swap.a }
+}
+
+spec fn lies_on(coin: Coin, arrow: Arrow) -> Bool {
+  (arrow.from, arrow.to) == (coin.from, coin.to)
+    and any point in arrow.points { identical(point, coin.center) }
+}
+
+spec fn are_all_apart(coins: [Coin]) -> Bool {
+  every later in 0..coins.size {
+    every earlier in 0..later { are_apart(coins[earlier].center, coins[later].center) }
+  }
+}
+
+pub fn lay_out(plan: FloorPlan, now: Service) -> Layout {
+  // Every tip that can be taken has a coin that takes it.
+  claim every swap: Swap {
+    if is_legal(now, swap) and now.tips_for(swap) > 0 {
+      any coin in result.coins { takes(coin, swap) }
+    }
   }
 
+  // Each coin sends a sound home, and lies on that sound's arrow.
+  claim every coin in result.coins {
+    is_legal(now, coin.swap()) and now.board.sounds[coin.from] == coin.to
+  }
+
+  claim every coin in result.coins {
+    any arrow in result.arrows { lies_on(coin, arrow) }
+  }
+
+  // A press on one coin never takes another.
+  claim are_all_apart(result.coins)
+
+  routed = route_all(plan, now)
+  Layout { arrows: routed, coins: place_coins(plan, now, routed) }
+}
+
+// Puts each coin as near the middle of its arrow as it can be without covering anything.
+fn place_coins(plan: FloorPlan, now: Service, routed: [Arrow]) -> List<Coin> {
   // The arrows with the least room choose first.
   queue = routed.sorted_by(arrow => arrow.points.count(point => overlap(plan, point) == 0.0))
   var coins = List<Coin>()

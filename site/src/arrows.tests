@@ -1,10 +1,11 @@
+import random
 import ./helpers { Deal, played, wandered }
 import ./kitchen { Evening, Plan }
 import ./ordering { take_order }
 
 fn expect_an_arrow_for_each_garbled_word(evening: Evening, now: Service, is_upright: Bool) {
   plan = FloorPlan(evening.menu, now, is_upright)
-  routed = route_all(plan, now)
+  routed = lay_out(plan, now).arrows
   expect routed.size == now.served_by.count(server => server is none)
   for arrow in routed {
     expect plan.plates[arrow.from].word.sound == evening.menu.words[arrow.to].sound
@@ -25,12 +26,17 @@ test "each arrow runs from a garbled word to its sound's home" (
 }
 
 fn expect_a_clear_coin_for_each_tip(evening: Evening, now: Service, is_upright: Bool) {
-  plan = FloorPlan(evening.menu, now, is_upright)
-  coins = place_coins(plan, now, route_all(plan, now))
+  expect_clear_coins(FloorPlan(evening.menu, now, is_upright), now)
+}
+
+fn expect_clear_coins(plan: FloorPlan, now: Service) {
+  Layout { arrows, coins } = lay_out(plan, now)
   swaps = coins.map(coin => Swap { a: min(coin.from, coin.to), b: max(coin.from, coin.to) })
   expect swaps.sorted_by(swap => (swap.a, swap.b))
     == now.legal_swaps().filter(swap => now.tips_for(swap) > 0)
   for i, coin in coins {
+    expect arrows.any(arrow => arrow.from == coin.from and arrow.points.has(coin.center))
+    expect plan.floor().is_near(coin.center, 0.0)
     expect not plan.plates.any(plate => plate.area.is_near(coin.center, 4.0))
     expect coins[..i].all(other => other.center.distance_to(coin.center) >= 44.0)
   }
@@ -73,7 +79,7 @@ fn after_swapping(evening: Evening, swaps: [Str]) -> Service {
 // Lists the word that each coin restores.
 fn coin_words(evening: Evening, now: Service, is_upright: Bool) -> List<Text> {
   plan = FloorPlan(evening.menu, now, is_upright)
-  coins = place_coins(plan, now, route_all(plan, now))
+  coins = lay_out(plan, now).coins
   coins.map(coin => evening.menu.words[coin.to].text()).sorted()
 }
 
@@ -130,4 +136,40 @@ test "an arrow and its coin find room between two of the widest plates" {
   }
 
   expect_a_clear_room(evening, Service.open(room, board, 9) else panic("a word is restored"), false)
+}
+
+// Shuffles the sounds of two neighboring tables, so that many tips cross one gap, and makes the
+// plates as wide as an order can make those that are side by side.
+fn crowded(deal: Deal, seed: Int, is_upright: Bool) -> (FloorPlan, Service) {
+  evening = deal.evening()
+  room = evening.start.room
+  var rng = random.new(seed), board = copy evening.start.board
+  loop {
+    (one, other) = (rng.below(room.table_count()), rng.below(room.table_count()))
+    if not room.are_neighbors(one, other) { continue }
+    words = room.words_at(one) + room.words_at(other)
+    for word in words { board.swap(word, words[rng.below(words.size)]) }
+    now = Service.open(room, board, 9) else continue
+    var plan = FloorPlan(evening.menu, now, is_upright)
+    for edit plate in plan.plates { plate.area.width = max(plate.area.width, 165.0) }
+    return (plan, now)
+  }
+}
+
+test "however crowded the room, each tip has a clear coin" (
+  deal: Deal,
+  seed: u32,
+  is_upright: Bool,
+) {
+  set_time_limit(120s)
+  for shuffle in 0..8 {
+    (plan, now) = crowded(deal, Int(seed) + shuffle, is_upright)
+    expect_clear_coins(plan, now)
+  }
+}
+
+test "an arrow whose best arc has no room for a coin still gets one" {
+  (seed, is_upright) = each((89, false), (152, true), (320, true), (377, false))
+  (plan, now) = crowded(:pot_luck(u32(seed)), seed, is_upright)
+  expect_clear_coins(plan, now)
 }

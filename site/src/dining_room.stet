@@ -11,10 +11,10 @@ import ./wording
 pub view DiningRoom(menu: Menu, now: Service) {
   var is_upright = is_window_upright()
   live plan = FloorPlan(menu, now, @is_upright)
-  live routed = arrows.route_all(@plan, now)
+  live layout = arrows.lay_out(@plan, now)
 
   // Tab goes through the coins in the order of their words.
-  live coins = arrows.place_coins(@plan, now, @routed).sorted_by(coin => coin.from)
+  live coins = @layout.coins.sorted_by(coin => coin.from)
 
   task follow_window {
     loop {
@@ -38,7 +38,7 @@ pub view DiningRoom(menu: Menu, now: Service) {
         is_served={now.is_served(table)}
       />
     }
-    for arrow in @routed {
+    for arrow in @layout.arrows {
       <g
         class="arrow {loop_color(now, arrow.from)}"
         class.offers-tip={now.offers_tip(arrow.from)}
@@ -119,7 +119,7 @@ view Coin(menu: Menu, coin: arrows.Coin) {
   live home = menu.words[coin.to]
 
   <Pressable
-    target={:coin(Swap { a: coin.to, b: coin.from })}
+    target={:coin(coin.swap())}
     class="coin"
     transform="translate({coin.center.text()})"
     aria-label="Restore {@home.text()}"
