@@ -64,6 +64,10 @@ The owner hasn't yet settled these:
 - A press outside the box cancels too.
 - A word that's too wide for its place is drawn narrower. The kitchen's own words never are.
 
+**Each tip has a coin**
+
+- Every tip that can be taken has a coin on its own arrow, wide or upright, with or without an order. Two words that one swap restores share a coin, and coins stay far enough apart to press.
+
 **Also**
 
 - Shut loops at the same or neighboring tables differ in color.
@@ -150,8 +154,9 @@ These hold for every board and every swap. A "sound" is the letters before a wor
 
 **The drawing**
 
+- Every tip that can be taken has a coin that takes it. Each coin's swap is legal and sends a sound home, and the coin lies on that sound's arrow.
+- It's checked on every call that there's room. An arrow with no room for its coin takes another bend, and if none of the 13 had any, the drawing would stop with a panic. It's only tested that this doesn't happen.
 - Any two coins are placed far enough apart to be pressed, with 44 units of the drawing between their middles. Measuring that distance is only tested.
-- It isn't proved that each tip has a coin. A coin with no room is left out, which happens in a few pot lucks (see REVIEWS.md). Its tip can still be taken by pressing the two words.
 - Given each shut loop's table, two at the same or neighboring tables get different color numbers. Finding the tables is only tested, and so is that the four styled colors are enough.
 
 The proofs cover these figures and judgments, and not how the page words or draws them. Apart from a few small helpers, they don't say that a call ends, or that it doesn't panic. So they don't say how quick the solver is, or that Pot luck ever finds a room.
@@ -165,7 +170,7 @@ The proofs cover these figures and judgments, and not how the page words or draw
 - Putting figures and judgments into sentences. On random games, each number that Spooner says, and whether he says "had to" or "passed up a tip," is compared with a separate count. Each word that a slip quotes is looked up on that moment's plates. Hints, previews, refusals and the review's first lines are tested by example.
 - That openings which are spelled differently also sound different, by a list of allowed spellings. That covers only the kitchen's dishes, so an order can put a kn beside an n.
 - Which reason a refused order is given, the spellings that it quotes, an order's picture, how long an order lasts, that canceling changes nothing, and that the box works by keyboard and on a phone. That the widest orders stay on their plates, and leave room for the arrows.
-- That each tip has a coin, though the tests miss the few pot lucks where one doesn't. That no coin's middle is on a word. In a crowded room, a coin's edge can overlap a plate.
+- That there's room for every coin, even with two tables' sounds shuffled together on the widest plates. That a pair has just one coin, and that no coin's middle is on a word or off the floor. In a crowded room, a coin's edge can overlap a plate.
 - That the review on the screen is of the game on the screen, and goes when that changes. That "Play from here" rewinds to the moment before the slip, and earns no star. That the review works by keyboard and on a phone.
 - That Start over is available just when the game has a swap or has had help, and that it brings the star back within reach.
 - All that the page draws and does, including that Spooner makes the solver's swap, that wins and stars are saved, and that the question works by keyboard and on a phone. Page tests play whole evenings, and read back the scores, loops, arrows, order pad and explanations. No test listens to the chimes.

@@ -25,21 +25,40 @@ pub fn Arrow.head(self) -> Text {
 }
 
 fn route_all(plan: FloorPlan, now: Service) -> List<Arrow> {
+  claim every arrow in result {
+    now.board.has(arrow.from) and now.board.sounds[arrow.from] == arrow.to
+  }
+
+  claim every from, to in now.board.sounds {
+    from == to or any arrow in result { arrow.from == from }
+  }
+
   var routed = List<Arrow>()
   for from, to in now.board.sounds {
     if from == to { continue }
-    liked = liked_bend(now, from)
-
-    // Two wide plates side by side can hide all of a shallow arc.
-    arcs = bends.map(bend => (bend, bent(plan, from, to, bend)))
-    visible = arcs.filter(((_, arc)) => arc.points.size >= 2)
-    some((_, best)) = visible.min_by(
-      ((bend, arc)) => clutter(plan, arc, routed) + (bend - liked).abs()
-    ) else panic("every arc is hidden")
-    routed.push(best)
+    routed.push(route(plan, now, from, routed, _ => true) else panic("every arc is hidden"))
   }
 
   routed
+}
+
+// Returns the arc for this word's sound that's easiest to follow, of those that will do.
+fn route(
+  plan: FloorPlan,
+  now: Service,
+  from: Int,
+  others: [Arrow],
+  will_do: fn(Arrow) -> Bool,
+) -> Arrow? {
+  claim if result is some(arrow) { arrow.from == from and arrow.to == now.board.sounds[from] }
+
+  liked = liked_bend(now, from)
+
+  // Two wide plates side by side can hide all of a shallow arc.
+  arcs = bends.map(bend => (bend, bent(plan, from, now.board.sounds[from], bend)))
+  usable = arcs.filter(((_, arc)) => arc.points.size >= 2 and will_do(arc))
+  (_, best) = try usable.min_by(((bend, arc)) => clutter(plan, arc, others) + (bend - liked).abs())
+  best
 }
 
 // A coin lies on each arrow that offers a tip, while there's a swap left to take it with.
@@ -85,37 +104,75 @@ pub fn lay_out(plan: FloorPlan, now: Service) -> Layout {
   claim are_all_apart(result.coins)
 
   routed = route_all(plan, now)
-  Layout { arrows: routed, coins: place_coins(plan, now, routed) }
-}
+  var arrows = routed.filter(arrow => not needs_coin(now, arrow)), coins = List<Coin>()
 
-// Puts each coin as near the middle of its arrow as it can be without covering anything.
-fn place_coins(plan: FloorPlan, now: Service, routed: [Arrow]) -> List<Coin> {
   // The arrows with the least room choose first.
-  queue = routed.sorted_by(arrow => arrow.points.count(point => overlap(plan, point) == 0.0))
-  var coins = List<Coin>()
-  for arrow in queue {
-    if now.swaps_left == 0 or not now.offers_tip(arrow.from) { continue }
-
-    // The two arrows of a pair stand for the same swap, so they share a coin.
-    tips = now.tips_for(Swap { a: arrow.from, b: arrow.to })
-    if tips == 2 and arrow.from < arrow.to { continue }
-    free = arrow.points.filter(point => coins.all(coin => are_apart(coin.center, point)))
-    best = free.min_by(
-      point => (
-        is_on_a_plate(plan, point),
-        overlap(plan, point),
-        is_at_crossing(routed, point),
-        point.distance_to(arrow.middle()),
-      )
-    )
-
-    // If other coins fill the whole arrow, its tip can still be taken by pressing its two words.
-    if best is some(center) {
-      coins.push(Coin { from: arrow.from, to: arrow.to, tips, center })
+  queue = routed
+    .filter(arrow => needs_coin(now, arrow))
+    .sorted_by(arrow => arrow.points.count(point => overlap(plan, point) == 0.0))
+  for at, planned in queue {
+    invariant coins.size == at
+    invariant every i, coin in coins { coin.from == queue[i].from and coin.to == queue[i].to }
+    invariant every coin in coins {
+      any arrow in arrows { lies_on(coin, arrow) }
     }
+
+    invariant are_all_apart(coins)
+
+    // An arrow that has no room for its coin takes another bend.
+    arrow = if has_room(plan, coins, planned) {
+      planned
+    } else {
+      route(plan, now, planned.from, routed, arc => has_room(plan, coins, arc))
+        else panic("no arc has room for a coin")
+    }
+
+    arrows.push(arrow)
+    center = best_spot(plan, coins, arrow, queue[at + 1..], routed)
+    tips = now.tips_for(Swap { a: arrow.from, b: arrow.to })
+    coins.push(Coin { from: arrow.from, to: arrow.to, tips, center })
   }
 
-  coins
+  Layout { arrows: arrows.sorted_by(arrow => arrow.from), coins }
+}
+
+// The two arrows of a pair stand for the same swap, so they share a coin.
+fn needs_coin(now: Service, arrow: Arrow) -> Bool {
+  is_shared = now.board.sounds[arrow.to] == arrow.from and arrow.from < arrow.to
+  now.swaps_left > 0 and now.offers_tip(arrow.from) and not is_shared
+}
+
+// A coin goes as near the middle of its arrow as it can without covering anything, or taking the
+// last place on an arrow that's still waiting for one.
+fn best_spot(
+  plan: FloorPlan,
+  coins: [Coin],
+  arrow: Arrow,
+  waiting: [Arrow],
+  routed: [Arrow],
+) -> Point {
+  claim any point in arrow.points { identical(point, result) }
+  claim every coin in coins { are_apart(coin.center, result) }
+
+  needs = waiting.map(other => free_spots(plan, coins, other))
+  free_spots(plan, coins, arrow).min_by(
+    point => (
+      needs.count(spots => not spots.any(spot => are_apart(point, spot))),
+      overlap(plan, point),
+      is_at_crossing(routed, point),
+      point.distance_to(arrow.middle()),
+    )
+  ) else panic("the arrow has no room for a coin")
+}
+
+fn free_spots(plan: FloorPlan, coins: [Coin], arrow: Arrow) -> List<Point> {
+  arrow.points.filter(
+    point => not is_on_a_plate(plan, point) and coins.all(coin => are_apart(coin.center, point))
+  )
+}
+
+fn has_room(plan: FloorPlan, coins: [Coin], arrow: Arrow) -> Bool {
+  not free_spots(plan, coins, arrow).is_empty()
 }
 
 fn are_apart(a: Point, b: Point) -> Bool { a.distance_to(b) >= coin_spacing }
@@ -126,7 +183,7 @@ fn is_at_crossing(routed: [Arrow], point: Point) -> Bool {
     > 1
 }
 
-// In a narrow gap between two plates, every point has the same overlap, even one on a rim.
+// A coin's middle here would hide a word, or lie on its plate's rim.
 fn is_on_a_plate(plan: FloorPlan, point: Point) -> Bool {
   plan.plates.any(plate => plate.area.is_near(point, 4.0))
 }
