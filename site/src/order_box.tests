@@ -28,6 +28,8 @@ fn is_open(tab: BrowserTab) -> Bool { tab.is_visible("What will Table Two have?"
 
 fn refusal(tab: BrowserTab) -> Text { tab.texts(css(".refusal")).join("") }
 
+fn taken(tab: BrowserTab) -> Text { tab.texts(css(".taken")).join("") }
+
 fn can_order(tab: BrowserTab) -> Bool {
   tab.click("Options")
   is_disabled = tab.is_disabled("Order for Table Two")
@@ -258,4 +260,42 @@ test "a pot luck that's cooking still opens, and an order is for the evening on 
   tab.click("Order")
   expect tab.texts(css(".evening h2")) == ["Pot luck"]
   expect tab.texts(css(".ending")).join(" ").contains(" eese ie ")
+}
+
+test "before anything is typed, the box lists the sounds that are taken" {
+  set_time_limit(120s)
+  tab = open_tab("/")
+  mondays = "These opening sounds are taken by the other tables: b, br, c, cr, d, dr, fl, fr, g, gr, l, m, s and sn."
+  for _ in 0..2 {
+    choose_option(tab, "Order for Table Two")
+    expect taken(tab) == mondays and tab.value("Dish") == ""
+    tab.type("Dish", "turkey jelly")
+    tab.click("Order")
+    expect dish_at(tab, "Two") == "jurkey telly"
+  }
+
+  tab.click("Tuesday")
+  choose_option(tab, "Order for Table Two")
+  expect taken(tab).ends_with(": c, d, fl, fr, gl, h, m, r, s and sm.")
+}
+
+test "on a phone, the taken sounds, the text, a refusal and both buttons can all be seen" {
+  set_time_limit(120s)
+  (width, height) = each((375, 667), (320, 568))
+  tab = open_tab("/")
+  tab.set_reduced_motion(true)
+  tab.resize(width, height)
+
+  // Friday's list is as long as any night's.
+  tab.click(each("Monday", "Friday"))
+  order(tab, "kale pie")
+  expect refusal(tab) != ""
+  box = tab.bounding_box(css("dialog"))
+  expect box.x >= 0.0 and box.x + box.width <= F64(width)
+  expect box.y >= 0.0 and box.y + box.height <= F64(height)
+  for part in [css(".taken"), "Dish", css(".refusal"), "Cancel", "Order"] {
+    seen = tab.bounding_box(part)
+    expect seen.x >= box.x and seen.x + seen.width <= box.x + box.width
+    expect seen.y >= box.y and seen.y + seen.height <= box.y + box.height
+  }
 }
