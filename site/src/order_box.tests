@@ -3,6 +3,7 @@ import ./page_helpers {
   choose_option, go_over_the_game, hint, is_asking, loops, order, plate, play_out, press_pot_luck,
   prompt, restore, score, swap,
 }
+import ./week { Night }
 
 with test_tabs
 
@@ -297,5 +298,35 @@ test "on a phone, the taken sounds, the text, a refusal and both buttons can all
     seen = tab.bounding_box(part)
     expect seen.x >= box.x and seen.x + seen.width <= box.x + box.width
     expect seen.y >= box.y and seen.y + seen.height <= box.y + box.height
+  }
+}
+
+// Compares the list with the sounds on the plates, less those of the pork chops.
+fn expect_the_rooms_sounds(tab: BrowserTab) {
+  list = taken(tab).cut(':').1 else panic("no sounds are listed")
+  listed = list.replace(" and ", " ").replace(",", "").replace(".", "")
+  others = tab.texts(css(".sound")).filter(sound => sound != "p" and sound != "ch")
+  expect listed.trim() == others.sorted().join(" ")
+}
+
+test "the taken sounds are those of the evening on show, even one that opens behind the box" {
+  set_time_limit(120s)
+  tab = open_tab("/")
+  for night in Night.all {
+    tab.click(night.title)
+    choose_option(tab, "Order for Table Two")
+    expect_the_rooms_sounds(tab)
+    tab.click("Cancel")
+  }
+
+  for _ in 0..3 {
+    press_pot_luck(tab)
+    choose_option(tab, "Order for Table Two")
+    expect_the_rooms_sounds(tab)
+    before = taken(tab)
+    wait_for_pot_luck(tab)
+    expect_the_rooms_sounds(tab)
+    expect taken(tab) != before
+    tab.click("Cancel")
   }
 }
