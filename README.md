@@ -51,6 +51,7 @@ The brief left these open, and the owner has settled them.
 
 - "Order for Table Two," under Options, is available on any evening and against either opponent. It's disabled while the order pad has a swap on it. Enter orders, and Escape cancels.
 - A dish is two words. Each has 3 to 10 letters from a to z, and has an a, e, i, o or u, but not as its first letter. Capitals and extra spaces are ignored.
+- Before anything is typed, the box lists the other tables' opening sounds in alphabetical order, and says that they're taken. The list is always for the evening on show.
 - An order that can't be taken is refused with a sentence that says why, and its text stays to be corrected. One that's refused or canceled changes nothing.
 - The first word takes the place of "pork," and the second of "chops." The loops, the supply and best play stay as they were, and an order neither earns nor costs a star. Once served, the dish has the picture 🍽️. Ordering "pork chops" brings back the usual dish and its picture.
 - The order lasts through Take back, Start over, "Play from here" and a change of opponent. Opening another evening, or a reload, brings back the pork chops. The page's title stays as it is.
@@ -169,6 +170,7 @@ The proofs cover these figures and judgments, and not how the page words or draw
 - That once Spooner has passed up a tip, service never ends before your turn does, which would leave it unexplained.
 - Putting figures and judgments into sentences. On random games, each number that Spooner says, and whether he says "had to" or "passed up a tip," is compared with a separate count. Each word that a slip quotes is looked up on that moment's plates. Hints, previews, refusals and the review's first lines are tested by example.
 - That openings which are spelled differently also sound different, by a list of allowed spellings. That covers only the kitchen's dishes, so an order can put a kn beside an n.
+- That the order box lists just the sounds that are taken, in order.
 - Which reason a refused order is given, the spellings that it quotes, an order's picture, how long an order lasts, that canceling changes nothing, and that the box works by keyboard and on a phone. That the widest orders stay on their plates, and leave room for the arrows.
 - That there's room for every coin, even with two tables' sounds shuffled together on the widest plates. That a pair has just one coin, and that no coin's middle is on a word or off the floor. In a crowded room, a coin's edge can overlap a plate.
 - That the review on the screen is of the game on the screen, and goes when that changes. That "Play from here" rewinds to the moment before the slip, and earns no star. That the review works by keyboard and on a phone.

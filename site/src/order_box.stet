@@ -1,6 +1,8 @@
 // The box that asks what Table Two will have.
 import widgets/dialog
+import ./ordering { taken_sounds }
 import ./play
+import ./wording
 
 pub view OrderBox(on.close) {
   var dish = ""
@@ -41,6 +43,10 @@ pub view OrderBox(on.close) {
       </label>
       <div id="order-note">
         <small>"Two words of 3 to 10 letters, each beginning with a consonant."</small>
+        <p class="taken">
+          "These opening sounds are taken by the other tables: "
+          <b>{wording.listed(taken_sounds(play.evening))}</b>"."
+        </p>
         <p class="refusal" role="alert">{@refusal else ""}</p>
       </div>
       <footer>

@@ -46,6 +46,12 @@ fn table_twos_first_word(evening: Evening) -> Int {
   evening.start.room.table_of.find(1) else panic("the room has no Table Two")
 }
 
+// Lists the other tables' opening sounds, in alphabetical order.
+pub fn taken_sounds(evening: Evening) -> List<Text> {
+  (words, at) = (evening.menu.words, table_twos_first_word(evening))
+  (words[..at] + words[at + 2..]).map(word => word.sound).sorted()
+}
+
 // Returns the evening with this dish at Table Two.
 pub fn take_order(evening: Evening, text: Str) -> Evening {
   spec typed = words_of(text)

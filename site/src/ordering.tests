@@ -130,6 +130,20 @@ test "no order that's taken lets a swap make a screened word" (deal: Deal) {
 type Sound = b | c | ch | cr | f | k | kr | m | p | ph | q | sk | sl | sp | sq | t | w | wh | zz
 type Ending = ango | azzle | enison | umplings | urkey | utter
 
+test "a sound is refused as taken just when it's listed" (deal: Deal) {
+  usual = deal.evening()
+  sounds = usual.menu.words.map(word => word.sound) + ["t", "w", "zz"]
+  refused = sounds.filter(sound => {
+    _ = take_order(usual, "{sound}ozz zvozz") catch refusal {
+      return refusal is :clash(:sound_taken(_, _))
+    }
+
+    false
+  })
+
+  expect Set.of(refused) == Set.of(taken_sounds(usual))
+}
+
 table as_heard(sound: Str) -> Str {
   "k" or "q"   => "c"
   "kr"         => "cr"
