@@ -56,10 +56,7 @@ The brief left these open, and the owner has settled them.
 - The first word takes the place of "pork," and the second of "chops." The loops, the supply and best play stay as they were, and an order neither earns nor costs a star. Once served, the dish has the picture 🍽️. Ordering "pork chops" brings back the usual dish and its picture.
 - The order lasts through Take back, Start over, "Play from here" and a change of opponent. Opening another evening, or a reload, brings back the pork chops. The page's title stays as it is.
 - Every word that the page quotes is the word on the plate at that moment.
-
-The owner hasn't yet settled these:
-
-- **An order is also refused if it would repeat an opening sound, or fail the polite screen.** Those rules hold for every menu, and the other tables keep their dishes. So Monday refuses "turkey toast," "mushy peas" (it has mango) and "cheese dumplings." The sounds of the dish that's being replaced are free.
+- An order is also refused if it would repeat an opening sound, or fail the polite screen. Those rules hold for every menu, and the other tables keep their dishes. So Monday refuses "turkey toast," "mushy peas" (it has mango) and "cheese dumplings." The sounds of the dish that's being replaced are free.
 - A refusal says "the first word" or "the second word," since what was typed is on no plate.
 - An order is for the evening on show when it's placed. A pot luck that's cooking still opens, with pork chops, and leaves the box open with its text.
 - A press outside the box cancels too.
@@ -73,6 +70,7 @@ The owner hasn't yet settled these:
 
 - Shut loops at the same or neighboring tables differ in color.
 - A reload ends the game.
+- A pot luck that's cooking replaces any swaps that are made meanwhile.
 - Start over clears the record of help, so a replay without any earns a star. It's available whenever the game has a swap, or has had a hint, a Take back or "Play from here," on any evening and against either opponent. It's disabled only in a game with none of these.
 - A sound is its letters, so a moved c or g may read softly.
 
@@ -105,7 +103,7 @@ These hold for every board and every swap. A "sound" is the letters before a wor
 **The board**
 
 - No sound is repeated, lost or made up, and no two words on a menu open with the same one. If the menu has a word for each place, each of its sounds is served once.
-- No sound on a menu, put on any of its endings, makes a word that begins with one of the screened beginnings, so no plate shows one. An order can still make other rude words.
+- No sound on a menu, put on any of its endings, makes a word that begins with one of the screened beginnings, so no plate shows one. It's only tested that the page has the owner's list, and an order can still make other rude words.
 - Every swap splits one loop or joins two. The two parts have just the words of the whole, and no other loop changes.
 - Each garbled word is in just one of the listed loops.
 - Tables are neighbors just when they're side by side in a row, or one is straight behind the other.
