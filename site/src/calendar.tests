@@ -1,7 +1,7 @@
 import test_tabs { becomes_true, css, open_tab, wait }
 import ./page_helpers {
-  choose_option, follow_the_hints, is_asking, loops, press_pot_luck, prompt, restore, score, swap,
-  wait_for_spooner, win_monday,
+  choose_option, follow_the_hints, is_asking, loops, play_out, press_pot_luck, prompt, restore,
+  score, swap, wait_for_spooner, win_monday,
 }
 
 with test_tabs
@@ -79,6 +79,30 @@ test "beating a friend leaves no mark, and a stranded table's dinner is named" {
   expect tab.is_visible("Blue wins, 8 to 2") and tab.count(css(".mark")) == 0
   expect tab.texts(css(".result p"))
     == ["Table One got “bame flilled luttered grobster.” Table Three got “sango morbet.”"]
+}
+
+test "when Red beats a friend, the card offers the next night, and no night is marked" {
+  tab = open_tab("/")
+  tab.click("Tuesday")
+  choose_option(tab, "Play a friend")
+  play_out(tab, [
+    "restore fried calamari pork deep", "hoked rame", "hame smaddock", "gloast roked",
+    "sazed gloked", "malmon soked", "flaple moked", "smame floked",
+  ])
+  expect prompt(tab) == "Every table is served. Red wins, 7 to 5."
+  expect tab.texts(css(".result button")) == ["On to Wednesday", "Go over the game"]
+  expect tab.count(css(".mark")) == 0
+}
+
+test "a win on Sunday leads on to a pot luck, and a reload opens the first night without a win" {
+  set_time_limit(120s)
+  tab = open_tab("/")
+  tab.click("Sunday")
+  follow_the_hints(tab)
+  expect tab.is_visible("You win, 10 to 8") and tab.is_visible("Sunday, won")
+  expect tab.texts(css(".result button")) == ["Deal a pot luck", "Go over the game"]
+  tab.reload()
+  expect tab.is_visible("Monday night") and tab.is_visible("Sunday, won")
 }
 
 test "pot luck deals a room that the hints can win" {

@@ -80,6 +80,24 @@ test "on a phone the room stands upright, fits, and is played by touch" {
   expect score(tab) == "1 tip, 0 tips, 17 swaps left"
 }
 
+test "a picked word stays picked when the screen turns upright" {
+  tab = open_tab("/")
+  tab.resize(1280, 800)
+  restore(tab, "deep")
+  tab.click(plate("cied"))
+  wide = tab.bounding_box(css(".floor"))
+  tab.resize(375, 667)
+  wait(1s)
+  upright = tab.bounding_box(css(".floor"))
+  expect wide.width > wide.height and upright.height > upright.width
+  expect tab.attribute(plate("cied"), "aria-pressed") == "true"
+  expect tab.texts(css(".partner")) == ["essed", "ow", "ab"]
+  tab.click(plate("frow"))
+  expect score(tab) == "2 tips, 0 tips, 16 swaps left"
+  expect tab.texts(css(".just-swapped .ending")) == ["ied", "ow"]
+  expect tab.is_visible("fried, Table Five") and tab.is_visible("cow, Table Six")
+}
+
 test "pressing things at random breaks nothing" {
   set_time_limit(120s)
   tab = open_tab("/")

@@ -49,6 +49,23 @@ test "each refusal says why" {
   expect why_refused(:monday, text) == why
 }
 
+test "an order that's wrong in two ways is refused for the first" {
+  (text, why) = each(
+    ("mango mousse", "The two words have to open with different sounds."),
+    ("flaky flan", "The two words have to open with different sounds."),
+    ("jo apples", "The first word needs at least 3 letters."),
+  )
+  expect why_refused(:monday, text) == why
+}
+
+// Read from Table One on, the menu has the sound that's named twice before it has any other twice.
+test "an order is refused for the first repeat on the menu, and only then as rude" {
+  (text, sound) =
+    each(("mushy gravy", "gr"), ("dal mash", "m"), ("lemon flan", "l"), ("spaz mash", "m"))
+  expect why_refused(:monday, text)
+    == "Another table's dish already has the opening sound “{sound}”, and each can appear only once."
+}
+
 // These are rude as typed, between their own words, by Monday's c, and on Monday's "uttered".
 test "an order that could put a rude word on a plate is refused" {
   text = each("spaz jelly", "venison pie", "cheese jumplings", "sloe jelly")
