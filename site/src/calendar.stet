@@ -12,8 +12,8 @@ pub view Calendar() {
       mark = progress.mark_for(night)
       <button
         aria-label={if mark is some(earned) { "{night.title}, {earned.name}" } else { night.title }}
-        aria-pressed={play.night == night}
-        on.click={play.choose(:evening(night))}
+        aria-pressed={play.occasion == :night(night)}
+        on.click={play.choose(:evening(:night(night)))}
       >
         {night.title[..3]}
         if mark is some(earned) {
@@ -25,9 +25,9 @@ pub view Calendar() {
       </button>
     }
     <button
-      aria-pressed={play.night is none}
+      aria-pressed={play.occasion == :pot_luck}
       aria-busy={play.is_cooking}
-      on.click={play.choose(:evening(none))}
+      on.click={play.choose(:evening(:pot_luck))}
     >
       "Pot luck"
     </button>
@@ -38,7 +38,7 @@ pub view EveningCard() {
   <section class="evening" class.result={play.is_over}>
     if play.is_over {
       <Result/>
-    } else if play.night is some(night) {
+    } else if play.occasion is :night(night) {
       <h2>"{night.title} night"</h2>
       <p>{night.lesson}</p>
     } else {
@@ -55,10 +55,12 @@ view Result() {
   <p>{narration.leftovers(play.evening.menu, play.now)}</p>
   if not @is_done_here {
     <button class="primary" on.click={play.start_over()}>"Try again"</button>
-  } else if play.night?.next() is some(next) {
-    <button class="primary" on.click={play.choose(:evening(next))}>"On to {next.title}"</button>
+  } else if play.occasion.next() is :night(next) {
+    <button class="primary" on.click={play.choose(:evening(:night(next)))}>
+      "On to {next.title}"
+    </button>
   } else {
-    <button class="primary" on.click={play.choose(:evening(none))}>"Deal a pot luck"</button>
+    <button class="primary" on.click={play.choose(:evening(:pot_luck))}>"Deal a pot luck"</button>
   }
   if not play.is_review_open {
     <button on.click={play.open_review()}>"Go over the game"</button>

@@ -11,7 +11,7 @@ import ./progress
 import ./review { Review, go_over }
 import ./service { Service, Swap, is_legal }
 import ./solver { Advice }
-import ./week { Night }
+import ./week { Occasion }
 
 // Spooner is never quicker than this, so that each of his swaps can be followed.
 const spooners_pace = 1300ms
@@ -19,8 +19,7 @@ const spooners_pace = 1300ms
 // Something in the dining room that can be pressed.
 pub type Target = plate(word: Int) | coin(Swap)
 
-// The night is none for pot luck.
-pub var night: Night? = progress.first_night_to_win()
+pub var occasion = Occasion.night(progress.first_night_to_win())
 pub var evening = progress.first_night_to_win().evening()
 pub var game = Game(@evening.start)
 pub var opponent = Opponent.spooner
@@ -99,7 +98,7 @@ fn make(swap: Swap) {
   chimes.announce_swap(tips)
   forget_position()
   has_beaten_spooner = @is_over and @opponent == :spooner and @now.leader() == :you
-  if has_beaten_spooner and @night is some(night) { progress.note_win(night, @had_help) }
+  if has_beaten_spooner and @occasion is :night(night) { progress.note_win(night, @had_help) }
 }
 
 // Drops everything that was about the position that has just gone.
@@ -164,15 +163,14 @@ fn close_review() {
   @review = none
 }
 
-// The night is none for pot luck, which is always a new room.
-pub type Choice = evening(Night?) | opponent(Opponent)
+pub type Choice = evening(Occasion) | opponent(Opponent)
 
 pub action choose(choice: Choice) {
   restart if running
 
   match choice {
     // Choosing the night that's on show keeps its game, and calls off any pot luck that's cooking.
-    :evening(some(chosen)) if chosen == @night => open_evening.stop()
+    :evening(:night(night)) if @occasion == :night(night) => open_evening.stop()
     :opponent(chosen) if chosen == @opponent => return
 
     // Someone who keeps playing doesn't want a pot luck to replace their game either.
@@ -198,19 +196,20 @@ fn may_leave(played: Game) -> Bool {
 
 pub live is_cooking = open_evening.running
 
-action open_evening(chosen: Night?) {
+action open_evening(chosen: Occasion) {
   restart if running
 
-  if chosen is some(night) {
-    @evening = night.evening()
-  } else {
-    @evening = await cook_pot_luck()
+  match chosen {
+    :night(night) => @evening = night.evening()
+    :pot_luck => {
+      @evening = await cook_pot_luck()
 
-    // A question that was asked meanwhile is about the game that this replaces.
-    choose.stop()
+      // A question that was asked meanwhile is about the game that this replaces.
+      choose.stop()
+    }
   }
 
-  @night = chosen
+  @occasion = chosen
   start_over()
 }
 

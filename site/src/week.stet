@@ -27,8 +27,16 @@ pub fn Night.evening(self) -> Evening {
   }
 }
 
-pub fn Night.next(self) -> Night? { Night.all.get(Int(self) + 1) }
-
 fn evening(sizes: [Int], slip: Swap, swaps: Size, seed: Int) -> Evening {
   kitchen.cook(Plan { sizes, slip, swaps }, seed)
+}
+
+// What can be chosen on the calendar. A pot luck is a new room each time.
+pub type Occasion = night(Night) | pot_luck
+
+// After the week's last night, there's always another pot luck.
+pub fn Occasion.next(self) -> Occasion {
+  if self is :night(night) and Night.all.get(Int(night) + 1) is some(later) { return :night(later) }
+
+  :pot_luck
 }

@@ -31,4 +31,5 @@ test "the nights keep their dishes" {
   ]
 }
 
-expect Night.monday.next() == :tuesday and Night.sunday.next() is none
+expect Occasion.night(:monday).next() == :night(:tuesday)
+expect Occasion.night(:sunday).next() == :pot_luck and Occasion.pot_luck.next() == :pot_luck
