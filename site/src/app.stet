@@ -5,6 +5,8 @@ import ./calendar { Calendar, EveningCard }
 import ./chimes
 import ./dining_room { DiningRoom }
 import ./help { HelpButton }
+import ./hints
+import ./looking_back
 import ./order_box { OrderBox }
 import ./order_pad { OrderPad, Sacrifices }
 import ./play
@@ -17,7 +19,8 @@ claim before play.open_evening(_) { play.may_leave returned true }
 claim before play.play_against(_) { play.may_leave returned true }
 
 view Page() {
-  <div class="bistro dark" on.keydown.escape={play.look_at(none)}>
+  // Escape backs out of whatever is under way: a picked word, a hint or a look back.
+  <div class="bistro dark" on.keydown.escape={play.dismiss_all()}>
     <header>
       <h1><span>"Ch"</span>"ork " <span>"P"</span>"ops " <small>"for Table Two"</small></h1>
       <Calendar/>
@@ -30,13 +33,13 @@ view Page() {
         <DiningRoom
           key={play.evening.menu.dishes.map(dish => dish.name).join(",")}
           menu={play.evening.menu}
-          now={play.shown}
+          now={looking_back.shown}
         />
-        <LoopList now={play.shown}/>
+        <LoopList now={looking_back.shown}/>
       </div>
       <div class="desk">
         <div class="score">
-          <Scoreboard now={play.shown} supply={play.evening.start.swaps_left}/>
+          <Scoreboard now={looking_back.shown} supply={play.evening.start.swaps_left}/>
         </div>
         <Actions/>
         <EveningCard/>
@@ -76,7 +79,7 @@ view Options() {
 
 view Actions() {
   <div class="actions">
-    <button disabled={not play.can_move} on.click={play.ask_for_hint()}>
+    <button disabled={not play.can_move} on.click={hints.ask()}>
       <Icon name={icons.lightbulb}/>"Hint"
     </button>
     <button disabled={play.game.swaps_made() == 0} on.click={play.take_back()}>

@@ -1,9 +1,12 @@
 // Draws the board: a plate for each word, the sounds on top, and the arrows between them.
 import ./arrows
 import ./floor_plan { FloorPlan, Plate, plate_height }
+import ./hints
+import ./looking_back
 import ./loop_colors { shut_color }
 import ./menu { Menu }
-import ./play { Target }
+import ./picking { Target }
+import ./play
 import ./scenery
 import ./service { Service, Swap }
 import ./wording
@@ -77,20 +80,21 @@ pub fn loop_color(now: Service, word: Int) -> HtmlName {
 view WordPlate(now: Service, word: Int, plate: Plate) {
   live width = plate.area.width
   live server = now.served_by[word]
-  live is_partner = play.picked is some(first) and now.refusal(Swap { a: first, b: word }) is none
+  live is_partner = picking.picked is some(first) and now.refusal(Swap { a: first, b: word }) is none
+  live suggested = if looking_back.look is some(look) { look.better_swap } else { hints.advice?.swap }
 
   <Pressable
     target={:plate(word)}
     class="plate"
     class.partner={@is_partner}
-    class.in-mind={play.swap_in_mind is some(swap) and swap.touches(word)}
-    class.hinted={play.hint is some(advice) and advice.swap.touches(word)}
+    class.in-mind={picking.swap_in_mind is some(swap) and swap.touches(word)}
+    class.hinted={@suggested is some(swap) and swap.touches(word)}
     class.just-swapped={now.last_swap is some(last) and last.touches(word)}
     class.restored={@server is not none}
     class.by-you={@server == :you}
     class.by-rival={@server == :rival}
     transform="translate({plate.area.center.text()})"
-    aria-pressed={play.picked == word}
+    aria-pressed={picking.picked == word}
     aria-label="{plate.word.text()}, {wording.table_name(plate.table)}"
   >
     <rect class="reach" x={-@width / 2.0 - 8.0} y="-32" width={@width + 16.0} height="64" rx="32"/>
@@ -140,14 +144,14 @@ view Pressable(target: Target, children: view(), ...g) {
     aria-disabled={not play.can_move}
     on.click={
       // The next coin may land where the last one was, and a double click mustn't take both.
-      if target is :plate(_) or event.click_count < 2 { play.press(target) }
+      if target is :plate(_) or event.click_count < 2 { picking.press(target) }
     }
-    on.keydown.enter={play.press(target)}
-    on.keydown.space.prevent={play.press(target)}
-    on.pointerenter={play.point_at(target)}
-    on.pointerleave={play.point_at(none)}
-    on.focus={play.point_at(target)}
-    on.blur={play.point_at(none)}
+    on.keydown.enter={picking.press(target)}
+    on.keydown.space.prevent={picking.press(target)}
+    on.pointerenter={picking.point_at(target)}
+    on.pointerleave={picking.point_at(none)}
+    on.focus={picking.point_at(target)}
+    on.blur={picking.point_at(none)}
     ...
   >
     children()

@@ -1,9 +1,10 @@
 // The record of the evening: every swap, and what Spooner has to say about his sacrifices.
+import ./looking_back { Look }
 import ./narration
 import ./opponent { waiter_name }
 import ./play
 import ./sacrifice
-import ./solver { Advice }
+import ./service { Swap }
 
 pub view OrderPad() {
   <section class="order-pad" class.reviewed={play.review is not none} aria-label="Order pad">
@@ -58,13 +59,14 @@ pub view Sacrifices() {
 }
 
 // This button shows the room as it was at some moment, and a second press comes back.
-pub view LookBack(moment: Int, better: Advice? = none, children: view(), ...button) {
-  live is_shown = play.looking_at == moment and play.hint == better
+pub view LookBack(moment: Int, better_swap: Swap? = none, children: view(), ...button) {
+  live look = Look { moment, better_swap }
+  live is_shown = looking_back.look == @look
 
   <button
     aria-pressed={@is_shown}
     on.click={
-      if @is_shown { play.look_at(none) } else { play.look_at(moment, better: better) }
+      if @is_shown { play.dismiss_all() } else { looking_back.show(@look) }
 
       // On a phone, the room is a long way above this button.
       Window.scroll_into_view("prompt")

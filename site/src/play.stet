@@ -1,132 +1,67 @@
-// The game that's on the screen, and the swap that someone is in the middle of making.
-import worker
+// The game that's on the screen.
 import widgets/dialog
+import ./background
 import ./chimes
 import ./game { Game }
-import ./kitchen
-import ./narration
+import ./hints
+import ./looking_back
 import ./opponent { Opponent }
 import ./ordering { take_order }
+import ./picking
 import ./progress
-import ./review { Review, go_over }
-import ./service { Service, Swap, is_legal }
-import ./solver { Advice }
+import ./review { Review }
+import ./service { Swap, is_legal }
 import ./week { Occasion }
 
 // Spooner is never quicker than this, so that each of his swaps can be followed.
 const spooners_pace = 1300ms
 
-// Something in the dining room that can be pressed.
-pub type Target = plate(word: Int) | coin(Swap)
-
 pub var occasion = Occasion.night(progress.first_night_to_win())
 pub var evening = progress.first_night_to_win().evening()
 pub var game = Game(@evening.start)
 pub var opponent = Opponent.spooner
-pub var hint: Advice? = none
 var had_help = false
-
-// This is the first word of a swap, while the second is being chosen.
-pub var picked: Int? = none
-var pointed_at: Target? = none
-pub var complaint: Text? = none
-
-// This is the moment that's on show, while someone is looking back.
-pub var looking_at: Int? = none
 
 // This is the review of the game on the screen, once it has been asked for and worked out.
 pub var review: Review? = none
 pub live is_review_open = open_review.running or @review is not none
 
 pub live now = @game.now()
-pub live shown = @game.moments[@looking_at else @game.swaps_made()]
 pub live is_over = @now.is_over()
 pub live is_spooners_turn = not @is_over and not @opponent.people().has(@now.turn)
-pub live can_move = not @is_over and not @is_spooners_turn and @looking_at is none
+pub live can_move = not @is_over and not @is_spooners_turn and looking_back.look is none
 
-// This is the swap that pressing the thing under the pointer, or the focus, would make.
-pub live swap_in_mind: Swap? = if @can_move
-    and swap_pointed_at() is some(swap)
-    and @now.refusal(swap) is none {
-  swap
-} else {
-  none
-}
-
-fn swap_pointed_at() -> Swap? {
-  match try @pointed_at {
-    :plate(word) => Swap { a: try @picked, b: word }
-    :coin(swap) => swap
-  }
-}
-
-pub fn point_at(target: Target?) { @pointed_at = target }
-
-pub fn press(target: Target) {
-  if not @can_move { return }
-  match target {
-    :coin(swap) => make(swap)
-    :plate(word) => press_plate(word)
-  }
-}
-
-fn press_plate(word: Int) {
-  first = @picked else return pick(word)
-  if first == word { return put_down() }
-  swap = Swap { a: first, b: word }
-  refusal = @now.refusal(swap) else return make(swap)
-
-  // They may have changed their mind about the first word, so this one takes its place.
-  pick(word)
-  @complaint = narration.excuse(refusal)
-}
-
-fn pick(word: Int) {
-  @complaint = narration.why_stuck(@now, word)
-  if @complaint is none { @picked = word }
-}
-
-fn put_down() {
-  @picked = none
-  @pointed_at = none
-  @complaint = none
-}
-
-fn make(swap: Swap) {
+pub fn make(swap: Swap) {
   tips = @now.tips_for(swap)
   if not @game.play(swap) { return }
   chimes.announce_swap(tips)
-  forget_position()
+  dismiss_all()
   has_beaten_spooner = @is_over and @opponent == :spooner and @now.leader() == :you
   if has_beaten_spooner and @occasion is :night(night) { progress.note_win(night, @had_help) }
 }
 
-// Drops everything that was about the position that has just gone.
-fn forget_position() {
-  put_down()
-  ask_for_hint.stop()
-  @hint = none
-  @looking_at = none
+// Puts down a picked word, clears any hint and stops looking back, which leaves the game as it
+// stands. None of those can outlast the position that it was about.
+pub fn dismiss_all() {
+  picking.put_down()
+  hints.clear()
+  looking_back.stop()
 }
 
-// A better swap's words are marked as a hint's are, but that doesn't count as help.
-pub fn look_at(moment: Int?, better: Advice? = none) {
-  forget_position()
-  @looking_at = moment
-  @hint = better
-}
+// Help rules out a star, until the game is started over.
+pub fn note_help() { @had_help = true }
 
 // Undoes the last swap that a person made, and any of Spooner's since.
 pub fn take_back() {
   if @game.last_swap_by(@opponent.people()) is some(moment) { play_from(moment) }
 }
 
-// Undoes every swap since this moment, and rules out a star.
+// Undoes every swap since this moment.
 pub fn play_from(moment: Int) {
   @game.rewind(moment)
-  @had_help = true
+  note_help()
   close_review()
-  forget_position()
+  dismiss_all()
 }
 
 // A room can look new though help has ruled out its star.
@@ -136,7 +71,7 @@ pub fn start_over() {
   @game = Game(@evening.start)
   @had_help = false
   close_review()
-  forget_position()
+  dismiss_all()
 }
 
 // The order pad's lines quote the plates, so the dish can't change under them.
@@ -155,7 +90,7 @@ pub fn order(text: Str) {
 pub action open_review() {
   skip if running
 
-  @review = await think_back(@game)
+  @review = await background.go_over(@game)
 }
 
 fn close_review() {
@@ -202,7 +137,7 @@ action open_evening(chosen: Occasion) {
   match chosen {
     :night(night) => @evening = night.evening()
     :pot_luck => {
-      @evening = await cook_pot_luck()
+      @evening = await background.pot_luck(Random.below(1_000_000_000))
 
       // A question that was asked meanwhile is about the game that this replaces.
       choose.stop()
@@ -218,34 +153,12 @@ fn play_against(chosen: Opponent) {
   start_over()
 }
 
-pub action ask_for_hint() {
-  skip if running
-
-  put_down()
-  @hint = await think(@now)
-  @had_help = true
-}
-
 task spooner_serves {
-  run while @is_spooners_turn and @looking_at is none
+  run while @is_spooners_turn and looking_back.look is none
   restart on @now
 
   started = Clock.monotonic()
-  advice = await think(@now) else panic("Spooner has a turn but no swap")
+  advice = await background.advise(@now) else panic("Spooner has a turn but no swap")
   await sleep(max(spooners_pace - (Clock.monotonic() - started), 0s))
   make(advice.swap)
-}
-
-// The search runs in a worker so that the page stays lively, or here if a worker can't be had.
-fn think(take position: Service) -> Advice? {
-  await worker.run(() => solver.advise(position)) else solver.advise(position)
-}
-
-fn think_back(take played: Game) -> Review {
-  await worker.run(() => go_over(played)) else go_over(played)
-}
-
-fn cook_pot_luck() -> kitchen.Evening {
-  seed = Random.below(1_000_000_000)
-  await worker.run(() => kitchen.pot_luck(seed)) else kitchen.pot_luck(seed)
 }

@@ -1,27 +1,31 @@
 // The line above the dining room, which says what to do next or what a swap would do.
+import ./hints
+import ./looking_back
 import ./narration
 import ./opponent { verdict, waiter_name }
+import ./picking
 import ./play
 
 pub view Prompt() {
-  live preview = play.swap_in_mind.map(swap => narration.preview(play.evening.menu, play.now, swap))
+  live preview =
+    picking.swap_in_mind.map(swap => narration.preview(play.evening.menu, play.now, swap))
 
   <p
     id="prompt"
     class="prompt"
     role="status"
     tabindex="-1"
-    class.complaint={@preview is none and play.complaint is not none}
+    class.complaint={@preview is none and picking.complaint is not none}
   >
-    if play.looking_at is some(moment) {
+    if looking_back.look?.moment is some(moment) {
       if moment == 0 {
         "This is the room before the first swap. "
       } else {
         "This is the room after swap {moment}. "
       }
-      <button class="small primary" on.click={play.look_at(none)}>"Back to the game"</button>
+      <button class="small primary" on.click={play.dismiss_all()}>"Back to the game"</button>
     } else {
-      {@preview else play.complaint else next_step()}
+      {@preview else picking.complaint else next_step()}
     }
   </p>
 }
@@ -33,8 +37,8 @@ fn next_step() -> Text {
   }
 
   if play.is_spooners_turn { return "Monsieur Spooner is serving…" }
-  if play.hint is some(advice) { return narration.hint(menu, now, advice) }
-  if play.picked is some(word) {
+  if hints.advice is some(advice) { return narration.hint(menu, now, advice) }
+  if picking.picked is some(word) {
     return "Swap {narration.quoted(menu, now, word)} with one of the ringed words."
   }
 

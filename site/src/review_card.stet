@@ -30,7 +30,7 @@ view SlipItem(slip: Slip) {
     <p>{narration.slip(play.evening.menu, play.opponent, play.game, slip)}</p>
     if slip.is_turning_point() { <p class="turning-point">"Turning point."</p> }
     <div class="row">
-      <LookBack moment={slip.moment} better={slip.better} class="small">
+      <LookBack moment={slip.moment} better_swap={slip.better.swap} class="small">
         "Show the better swap"
       </LookBack>
       <button
