@@ -6,6 +6,7 @@ import ./chimes
 import ./dining_room { DiningRoom }
 import ./help { HelpButton }
 import ./hints
+import ./leaving
 import ./looking_back
 import ./order_box { OrderBox }
 import ./order_pad { OrderPad, Sacrifices }
@@ -13,10 +14,11 @@ import ./play
 import ./prompt { Prompt }
 import ./review_card { ReviewCard }
 import ./scoreboard { LoopList, Scoreboard }
+import ./tonight
 
 // Nothing changes the evening or the opponent without first seeing whether the game may be left.
-claim before play.open_evening(_) { play.may_leave returned true }
-claim before play.play_against(_) { play.may_leave returned true }
+claim before tonight.open(_) { leaving.may_leave returned true }
+claim before play.start_against(_) { leaving.may_leave returned true }
 
 view Page() {
   // Escape backs out of whatever is under way: a picked word, a hint or a look back.
@@ -31,15 +33,15 @@ view Page() {
       <div class="floor-side">
         <Prompt/>
         <DiningRoom
-          key={play.evening.menu.dishes.map(dish => dish.name).join(",")}
-          menu={play.evening.menu}
+          key={tonight.evening.menu.dishes.map(dish => dish.name).join(",")}
+          menu={tonight.evening.menu}
           now={looking_back.shown}
         />
         <LoopList now={looking_back.shown}/>
       </div>
       <div class="desk">
         <div class="score">
-          <Scoreboard now={looking_back.shown} supply={play.evening.start.swaps_left}/>
+          <Scoreboard now={looking_back.shown} supply={tonight.evening.start.swaps_left}/>
         </div>
         <Actions/>
         <EveningCard/>
@@ -59,15 +61,18 @@ view Options() {
     view label() { <Icon name={icons.settings}/> }
     <menus.RadioItem
       checked={play.opponent == :spooner}
-      on.click={play.choose(:opponent(:spooner))}
+      on.click={leaving.choose(:opponent(:spooner))}
     >
       "Play Spooner"
     </menus.RadioItem>
-    <menus.RadioItem checked={play.opponent == :friend} on.click={play.choose(:opponent(:friend))}>
+    <menus.RadioItem
+      checked={play.opponent == :friend}
+      on.click={leaving.choose(:opponent(:friend))}
+    >
       "Play a friend"
     </menus.RadioItem>
     <hr/>
-    <menus.MenuItem disabled={not play.can_order} on.click={@is_ordering = true}>
+    <menus.MenuItem disabled={not tonight.can_order} on.click={@is_ordering = true}>
       "Order for Table Two"
     </menus.MenuItem>
     <menus.CheckboxItem checked={chimes.are_on} on.click={chimes.toggle()}>

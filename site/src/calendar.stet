@@ -1,9 +1,12 @@
 // Choosing an evening, and the card that introduces it and then gives its result.
 import icons { Icon }
+import ./going_over
+import ./leaving
 import ./narration
 import ./opponent { verdict }
 import ./play
 import ./progress
+import ./tonight
 import ./week { Night }
 
 pub view Calendar() {
@@ -12,8 +15,8 @@ pub view Calendar() {
       mark = progress.mark_for(night)
       <button
         aria-label={if mark is some(earned) { "{night.title}, {earned.name}" } else { night.title }}
-        aria-pressed={play.occasion == :night(night)}
-        on.click={play.choose(:evening(:night(night)))}
+        aria-pressed={tonight.occasion == :night(night)}
+        on.click={leaving.choose(:evening(:night(night)))}
       >
         {night.title[..3]}
         if mark is some(earned) {
@@ -25,9 +28,9 @@ pub view Calendar() {
       </button>
     }
     <button
-      aria-pressed={play.occasion == :pot_luck}
-      aria-busy={play.is_cooking}
-      on.click={play.choose(:evening(:pot_luck))}
+      aria-pressed={tonight.occasion == :pot_luck}
+      aria-busy={tonight.is_cooking}
+      on.click={leaving.choose(:evening(:pot_luck))}
     >
       "Pot luck"
     </button>
@@ -38,7 +41,7 @@ pub view EveningCard() {
   <section class="evening" class.result={play.is_over}>
     if play.is_over {
       <Result/>
-    } else if play.occasion is :night(night) {
+    } else if tonight.occasion is :night(night) {
       <h2>"{night.title} night"</h2>
       <p>{night.lesson}</p>
     } else {
@@ -52,17 +55,19 @@ view Result() {
   live is_done_here = play.opponent == :friend or play.now.leader() == :you
 
   <h2>{verdict(play.opponent, play.now)}</h2>
-  <p>{narration.leftovers(play.evening.menu, play.now)}</p>
+  <p>{narration.leftovers(tonight.evening.menu, play.now)}</p>
   if not @is_done_here {
     <button class="primary" on.click={play.start_over()}>"Try again"</button>
-  } else if play.occasion.next() is :night(next) {
-    <button class="primary" on.click={play.choose(:evening(:night(next)))}>
+  } else if tonight.occasion.next() is :night(next) {
+    <button class="primary" on.click={leaving.choose(:evening(:night(next)))}>
       "On to {next.title}"
     </button>
   } else {
-    <button class="primary" on.click={play.choose(:evening(:pot_luck))}>"Deal a pot luck"</button>
+    <button class="primary" on.click={leaving.choose(:evening(:pot_luck))}>
+      "Deal a pot luck"
+    </button>
   }
-  if not play.is_review_open {
-    <button on.click={play.open_review()}>"Go over the game"</button>
+  if not going_over.is_open {
+    <button on.click={going_over.open()}>"Go over the game"</button>
   }
 }

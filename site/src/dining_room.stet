@@ -80,8 +80,13 @@ pub fn loop_color(now: Service, word: Int) -> HtmlName {
 view WordPlate(now: Service, word: Int, plate: Plate) {
   live width = plate.area.width
   live server = now.served_by[word]
-  live is_partner = picking.picked is some(first) and now.refusal(Swap { a: first, b: word }) is none
-  live suggested = if looking_back.look is some(look) { look.better_swap } else { hints.advice?.swap }
+  live is_partner =
+    picking.picked is some(first) and now.refusal(Swap { a: first, b: word }) is none
+  live suggested = if looking_back.look is some(look) {
+    look.better_swap
+  } else {
+    hints.advice?.swap
+  }
 
   <Pressable
     target={:plate(word)}

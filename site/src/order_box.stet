@@ -1,7 +1,7 @@
 // The box that asks what Table Two will have.
 import widgets/dialog
 import ./ordering { taken_sounds }
-import ./play
+import ./tonight
 import ./wording
 
 pub view OrderBox(on.close) {
@@ -10,13 +10,13 @@ pub view OrderBox(on.close) {
 
   // A pot luck can open behind the box, and its menu may have room for the dish.
   task forget_refusal {
-    restart on play.evening
+    restart on tonight.evening
 
     @refusal = none
   }
 
   fn order() {
-    play.order(@dish) catch refused {
+    tonight.order(@dish) catch refused {
       @refusal = refused.sentence()
       Window.focus("dish")
       return
@@ -45,7 +45,7 @@ pub view OrderBox(on.close) {
         <small>"Two words of 3 to 10 letters, each beginning with a consonant."</small>
         <p class="taken">
           "These opening sounds are taken by the other tables: "
-          <b>{wording.listed(taken_sounds(play.evening))}</b>"."
+          <b>{wording.listed(taken_sounds(tonight.evening))}</b>"."
         </p>
         <p class="refusal" role="alert">{@refusal else ""}</p>
       </div>

@@ -1,13 +1,15 @@
 // The record of the evening: every swap, and what Spooner has to say about his sacrifices.
+import ./going_over
 import ./looking_back { Look }
 import ./narration
 import ./opponent { waiter_name }
 import ./play
 import ./sacrifice
 import ./service { Swap }
+import ./tonight
 
 pub view OrderPad() {
-  <section class="order-pad" class.reviewed={play.review is not none} aria-label="Order pad">
+  <section class="order-pad" class.reviewed={going_over.review is not none} aria-label="Order pad">
     <h2>"Order pad"</h2>
     if play.game.swaps_made() == 0 {
       <p>"Each swap is written here. Press one to see the room as it was."</p>
@@ -28,9 +30,11 @@ view SwapLine(number: Int) {
       <span class="count">"{number}"</span>
       <span>
         <b>{waiter_name(play.opponent, before.turn)}</b>
-        " made {narration.both_words(play.evening.menu, after, swap)}"
+        " made {narration.both_words(tonight.evening.menu, after, swap)}"
         <small>{narration.effect(before, swap, after)}</small>
-        if play.review?.slip_on(number) is some(slip) { <b class="cost">"Cost {slip.cost()}"</b> }
+        if going_over.review?.slip_on(number) is some(slip) {
+          <b class="cost">"Cost {slip.cost()}"</b>
+        }
       </span>
       if before.tips_for(swap) > 0 { <b class="earned">"+{before.tips_for(swap)}"</b> }
     </LookBack>
@@ -45,7 +49,7 @@ pub view Sacrifices() {
       <h2>"Spooner explains"</h2>
       for made in @found key made.gift.start {
         <blockquote>
-          {made.explanation(saved: play.review?.savings.get(made.gift.start))}
+          {made.explanation(saved: going_over.review?.savings.get(made.gift.start))}
         </blockquote>
         <div class="row">
           <LookBack moment={made.gift.start} class="small">

@@ -5,10 +5,12 @@ import ./narration
 import ./opponent { verdict, waiter_name }
 import ./picking
 import ./play
+import ./spooner
+import ./tonight
 
 pub view Prompt() {
   live preview =
-    picking.swap_in_mind.map(swap => narration.preview(play.evening.menu, play.now, swap))
+    picking.swap_in_mind.map(swap => narration.preview(tonight.evening.menu, play.now, swap))
 
   <p
     id="prompt"
@@ -31,12 +33,12 @@ pub view Prompt() {
 }
 
 fn next_step() -> Text {
-  (menu, now) = (play.evening.menu, play.now)
+  (menu, now) = (tonight.evening.menu, play.now)
   if play.is_over {
     return "{narration.why_over(now)} {verdict(play.opponent, now)}."
   }
 
-  if play.is_spooners_turn { return "Monsieur Spooner is serving…" }
+  if spooner.is_serving { return "Monsieur Spooner is serving…" }
   if hints.advice is some(advice) { return narration.hint(menu, now, advice) }
   if picking.picked is some(word) {
     return "Swap {narration.quoted(menu, now, word)} with one of the ringed words."
