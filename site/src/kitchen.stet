@@ -1,7 +1,7 @@
 // The kitchen, which takes an evening's orders and garbles them.
 import random { Rng }
 import ./board { Board }
-import ./menu { Menu }
+import ./menu { Menu, table_two, the_usual }
 import ./perfect_play { worth }
 import ./room { Room }
 import ./service { Service, Swap }
@@ -66,7 +66,7 @@ pub fn pot_luck(seed: Int) -> Evening {
 
 pub fn random_plan(edit rng: Rng) -> Plan {
   var sizes = rng.sample([2, 2, 2, 3, 3, 3, 4, 4, 5], 5)
-  sizes.insert(1, 2)  // These are Table Two's pork chops.
+  sizes.insert(table_two, the_usual.words().size)
   room = Room(3, sizes)
   words = sizes.sum()
   loop {

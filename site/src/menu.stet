@@ -1,6 +1,7 @@
 // The dishes, and how an evening's orders are chosen from them.
 import random { Rng }
 import ./board { Board }
+import ./room { Room }
 
 // "chops" has the sound "ch" and the ending "ops".
 pub data Word { sound: Text, ending: Text }
@@ -12,7 +13,7 @@ fn respelled(sound: Str) -> Text {
   sound.replace("k", "c").replace("q", "c").replace("ph", "f").replace("wh", "w")
 }
 
-fn open_alike(one: Word, other: Word) -> Bool { respelled(one.sound) == respelled(other.sound) }
+pub fn open_alike(one: Word, other: Word) -> Bool { respelled(one.sound) == respelled(other.sound) }
 
 // The sound is all of the letters before the word's first vowel.
 spec fn is_cut_at_first_vowel(word: Word) -> Bool {
@@ -44,8 +45,9 @@ fn makes_rude(one: Word, other: Word) -> Bool {
 
 pub data Dish { name: Text, picture: Text }
 
-// Table Two is a regular, and has this unless the player orders for it.
-const the_usual = Dish { name: "pork chops", picture: "🍖" }
+// Table Two is a regular, and has the usual unless the player orders for it. Tables count from 0.
+pub const table_two = 1
+pub const the_usual = Dish { name: "pork chops", picture: "🍖" }
 
 // Each line has a picture and then a dish. menu.tests says what a new one has to avoid.
 const dish_list: Str = embed "dishes.txt"
@@ -98,33 +100,20 @@ pub proof fn each_sound_is_served_once(menu: Menu, board: Board, word: Int, othe
   claim (served == menu.words[word]) == board.is_restored(word)
 }
 
-// Returns none if the dish would repeat a sound, or let a swap make a rude word.
-fn Menu.with_dish(self, dish: Dish) -> Menu? {
-  var longer = self
-  for word in dish.words() {
-    if longer.words.any(other => open_alike(other, word)) { return none }
-    words = longer.words + [word]
-    if words.any(other => makes_rude(word, other) or makes_rude(other, word)) { return none }
-    longer = Menu { dishes: longer.dishes, words }
-  }
+// Why some words can't share a menu. A sound that's repeated is given as each word spells it.
+pub type Clash = repeated_sound(earlier: Text, later: Text) | rude_word
 
-  longer.dishes.push(dish)
-  longer
+pub spec fn can_share_a_menu(words: [Word]) -> Bool {
+  not repeats_a_sound(words) and not could_be_rude(words)
 }
 
-// Why an order can't go on a menu. A sound that's repeated is given as each word spells it.
-pub type Clash =
-  | same_sound(first: Text, second: Text)
-  | sound_taken(ordered: Text, taken: Text)
-  | rude_word
-
-pub spec fn repeats_a_sound(words: [Word]) -> Bool {
+spec fn repeats_a_sound(words: [Word]) -> Bool {
   any later in 0..words.size {
     any earlier in 0..later { open_alike(words[earlier], words[later]) }
   }
 }
 
-pub spec fn could_be_rude(words: [Word]) -> Bool {
+spec fn could_be_rude(words: [Word]) -> Bool {
   any one in words {
     any other in words {
       not is_polite(Word { sound: one.sound, ending: other.ending })
@@ -132,40 +121,65 @@ pub spec fn could_be_rude(words: [Word]) -> Bool {
   }
 }
 
-// Gives Table Two, whose words start at `at`, a dish of these two words.
-pub fn Menu.with_order(self, at: Size, first: Word, second: Word) -> Menu {
-  require @dishes.size >= 2 and at + 2 <= @words.size
+// Finds the first word that repeats a sound, or else any that could be rude. The words before
+// `start` already share a menu, so they aren't compared with each other again.
+fn find_clash(words: [Word], start: Size) -> Clash? {
+  proved require start <= words.size and can_share_a_menu(words[..start])
+  claim (result is none) == can_share_a_menu(words)
+
+  for at in start..words.size {
+    earlier = words[..at].first_where(other => open_alike(other, words[at])) else continue
+    return :repeated_sound(earlier.sound, words[at].sound)
+  }
+
+  for at in start..words.size {
+    word = words[at]
+    if words[..=at].any(other => makes_rude(word, other) or makes_rude(other, word)) {
+      return :rude_word
+    }
+  }
+
+  none
+}
+
+// Gives the next table this dish, or returns none if it would clash.
+fn Menu.with_dish(self, dish: Dish) -> Menu? {
+  words = @words + dish.words()
+  if find_clash(words, @words.size) is not none { return none }
+  Menu { dishes: @dishes + [dish], words }
+}
+
+// Replaces a table's dish of two words with one of these two, or fails with the clash.
+pub fn Menu.with_order(self, room: Room, table: Size, first: Word, second: Word) -> Menu {
+  require table < @dishes.size and room.first_word_at(table) + 2 <= @words.size
   proved require is_cut_at_first_vowel(first) and is_cut_at_first_vowel(second)
 
-  spec wanted = @words[..at] + [first, second] + @words[at + 2..]
-  claim fails == (repeats_a_sound(wanted) or could_be_rude(wanted))
+  spec start = room.first_word_at(table)
+  spec wanted = @words[..start] + [first, second] + @words[start + 2..]
+  claim succeeds == can_share_a_menu(wanted)
   claim if succeeds {
     result.words == wanted and result.dishes.size == @dishes.size
   }
 
   claim if succeeds {
-    every table, dish in @dishes { table == 1 or result.dishes[table] == dish }
+    every other, dish in @dishes { other == table or result.dishes[other] == dish }
   }
 
-  if open_alike(first, second) { fail Clash.same_sound(first.sound, second.sound) }
+  at = room.first_word_at(table)
   words = @words[..at] + [first, second] + @words[at + 2..]
-  for later, word in words {
-    earlier = words[..later].first_where(other => open_alike(other, word)) else continue
-    (ordered, taken) = if later < at + 2 { (word, earlier) } else { (earlier, word) }
-    fail Clash.sound_taken(ordered.sound, taken.sound)
-  }
-
-  if words.any(one => words.any(other => makes_rude(one, other))) { fail Clash.rude_word }
-  name = "{first.text()} {second.text()}"
+  if find_clash(words, at) is some(clash) { fail clash }
   var served = @dishes
-  served[1] = if name == the_usual.name { the_usual } else { Dish { name, picture: "🍽️" } }
+  served[table] = ordered_dish("{first.text()} {second.text()}")
   Menu { dishes: served, words }
+}
+
+fn ordered_dish(name: Str) -> Dish {
+  if name == the_usual.name { the_usual } else { Dish { name, picture: "🍽️" } }
 }
 
 // Chooses a dish of the given number of words for each table, or returns none if there's no way.
 pub fn choose(sizes: [Int], edit rng: Rng) -> Menu? {
-  usual_sounds = the_usual.words().map(word => word.sound)
-  var choices = dishes.filter(dish => not dish.words().any(word => usual_sounds.has(word.sound)))
+  var choices = dishes
   rng.shuffle(edit choices)
   complete(Menu {}, sizes, choices)
 }
@@ -173,7 +187,7 @@ pub fn choose(sizes: [Int], edit rng: Rng) -> Menu? {
 fn complete(menu: Menu, sizes: [Int], choices: [Dish]) -> Menu? {
   table = menu.dishes.size
   size = sizes.get(table) else return menu
-  if table == 1 {
+  if table == table_two {
     return complete(try menu.with_dish(the_usual), sizes, choices)
   }
 

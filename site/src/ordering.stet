@@ -1,6 +1,6 @@
 // Taking the player's order for Table Two.
 import ./kitchen { Evening }
-import ./menu { Clash, Word, could_be_rude, is_vowel, repeats_a_sound, split_word }
+import ./menu { Clash, Word, can_share_a_menu, is_vowel, open_alike, split_word, table_two }
 
 const shortest_word = 3
 const longest_word = 10
@@ -15,7 +15,13 @@ pub table Flaw     | complaint: Str {
   no_vowel         | "needs an a, e, i, o or u"
 }
 
-pub type Refusal = not_two_words | flawed(Place, Flaw) | clash(Clash)
+// A sound that's repeated is given as each word spells it.
+pub type Refusal =
+  | not_two_words
+  | flawed(Place, Flaw)
+  | same_sound(first: Text, second: Text)
+  | sound_taken(ordered: Text, taken: Text)
+  | rude_word
 
 // Capitals and extra spaces are ignored.
 fn words_of(text: Str) -> List<Text> { text.lower_ascii().words().list().map(word => "{word}") }
@@ -42,13 +48,9 @@ fn read_word(word: Str, place: Place) -> Word {
   split_word(word)
 }
 
-fn table_twos_first_word(evening: Evening) -> Int {
-  evening.start.room.table_of.find(1) else panic("the room has no Table Two")
-}
-
 // Lists the other tables' opening sounds, in alphabetical order.
 pub fn taken_sounds(evening: Evening) -> List<Text> {
-  (words, at) = (evening.menu.words, table_twos_first_word(evening))
+  (words, at) = (evening.menu.words, evening.start.room.first_word_at(table_two))
   (words[..at] + words[at + 2..]).map(word => word.sound).sorted()
 }
 
@@ -64,20 +66,28 @@ pub fn take_order(evening: Evening, text: Str) -> Evening {
 
   [one, other] = words_of(text) else fail Refusal.not_two_words
   (first, second) = (read_word(one, :first), read_word(other, :second))
-  ordered = evening.menu.with_order(table_twos_first_word(evening), first, second) catch clash {
-    fail Refusal.clash(clash)
+  ordered = evening.menu.with_order(evening.start.room, table_two, first, second) catch clash {
+    fail refusal_for(clash, first, second)
   }
 
   Evening { ..evening, menu: ordered }
 }
 
 spec fn words_with(evening: Evening, first: Str, second: Str) -> [Word] {
-  (words, at) = (evening.menu.words, table_twos_first_word(evening))
+  (words, at) = (evening.menu.words, evening.start.room.first_word_at(table_two))
   words[..at] + [split_word(first), split_word(second)] + words[at + 2..]
 }
 
-spec fn can_share_a_menu(words: [Word]) -> Bool {
-  not repeats_a_sound(words) and not could_be_rude(words)
+// Puts a clash from the order's side. If its own two words open alike, that's the one to mention.
+fn refusal_for(clash: Clash, first: Word, second: Word) -> Refusal {
+  match clash {
+    :rude_word => :rude_word
+    _ if open_alike(first, second) => :same_sound(first.sound, second.sound)
+    :repeated_sound(earlier, later) => {
+      is_ordered_earlier = earlier == first.sound or earlier == second.sound
+      if is_ordered_earlier { :sound_taken(earlier, later) } else { :sound_taken(later, earlier) }
+    }
+  }
 }
 
 // What was typed is on no plate, so this doesn't quote its words.
@@ -85,16 +95,16 @@ pub fn Refusal.sentence(self) -> Text {
   match self {
     :not_two_words => "A dish has to be two words."
     :flawed(place, flaw) => "The {place.name} word {flaw.complaint}."
-    :clash(:same_sound(first, second)) => {
+    :same_sound(first, second) => {
       rule = "The two words have to open with different sounds"
       if first == second { return "{rule}." }
       "{rule}, and “{first}” and “{second}” count as the same."
     }
-    :clash(:sound_taken(ordered, taken)) => {
+    :sound_taken(ordered, taken) => {
       clash = "Another table's dish already has the opening sound “{taken}”"
       if ordered == taken { return "{clash}, and each can appear only once." }
       "{clash}, and “{ordered}” counts as the same."
     }
-    :clash(:rude_word) => "With that dish on this menu, a swap could make a rude word."
+    :rude_word => "With that dish on this menu, a swap could make a rude word."
   }
 }

@@ -69,7 +69,7 @@ test "an order is refused for the first repeat on the menu, and only then as rud
 // These are rude as typed, between their own words, by Monday's c, and on Monday's "uttered".
 test "an order that could put a rude word on a plate is refused" {
   text = each("spaz jelly", "venison pie", "cheese jumplings", "sloe jelly")
-  expect take_order(Night.monday.evening(), text) fails :clash(:rude_word)
+  expect take_order(Night.monday.evening(), text) fails :rude_word
 }
 
 test "an innocent order that would be served as an obscenity is refused" {
@@ -80,7 +80,7 @@ test "an innocent order that would be served as an obscenity is refused" {
     (Night.wednesday, "crispy duck"),
     (Night.friday, "figgy pudding"),
   )
-  expect take_order(night.evening(), text) fails :clash(:rude_word)
+  expect take_order(night.evening(), text) fails :rude_word
 }
 
 test "Tuesday has no w, so it takes a lamb shank" {
@@ -151,9 +151,7 @@ test "a sound is refused as taken just when it's listed" (deal: Deal) {
   usual = deal.evening()
   sounds = usual.menu.words.map(word => word.sound) + ["t", "w", "zz"]
   refused = sounds.filter(sound => {
-    _ = take_order(usual, "{sound}ozz zvozz") catch refusal {
-      return refusal is :clash(:sound_taken(_, _))
-    }
+    _ = take_order(usual, "{sound}ozz zvozz") catch refusal { return refusal is :sound_taken(_, _) }
 
     false
   })
@@ -189,7 +187,7 @@ test "an order is taken just when its menu has no repeated sound and nothing rud
 
   text = "{ordered[0].text()} {ordered[1].text()}"
   if is_rude or has_repeat {
-    expect take_order(usual, text) fails :clash(_)
+    expect take_order(usual, text) fails :same_sound(_, _) | :sound_taken(_, _) | :rude_word
   } else {
     taken = take_order(usual, text).menu
     expect taken.words == wanted and taken.dishes.flat_map(dish => dish.words()) == wanted

@@ -24,6 +24,10 @@ pub fn Room.words_at(self, table: Int) -> List<Int> {
   List.filled_by(@table_of.size, word => word).filter(word => @table_of[word] == table)
 }
 
+pub fn Room.first_word_at(self, table: Int) -> Int {
+  @table_of.find(table) else panic("the room has no such table")
+}
+
 // Tables are neighbors if they're side by side in a row, or one is straight behind the other.
 pub spec fn are_adjacent(columns: Int, table: Int, other: Int) -> Bool {
   opaque
