@@ -1,6 +1,7 @@
 // The rules, for someone who has never played.
 import icons { Icon }
 import widgets/dialog
+import ./ordering { longest_word, shortest_word }
 
 pub view HelpButton() {
   var is_open = false
@@ -66,7 +67,7 @@ view Rules() {
   <h3>"Ordering a dish of your own"</h3>
   <p>
     "While the order pad is empty, choose "<b>"Order for Table Two"</b>" under Options. "
-    "A dish is two words of 3 to 10 letters, each with an a, e, i, o or u, but not as its first letter. "
+    "A dish is two words of {shortest_word} to {longest_word} letters, each with an a, e, i, o or u, but not as its first letter. "
     "Their opening sounds have to differ from each other and from the other tables', and no swap may make a rude word. "
     "When sounds are compared, k and q count as c, ph as f, and wh as w. "
     "It's the same puzzle, and you can still earn a star. "

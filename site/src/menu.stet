@@ -60,10 +60,12 @@ fn read_dish(line: Str) -> Dish {
 
 pub fn Dish.words(self) -> List<Word> { @name.split(' ').list().map(split_word) }
 
+pub fn first_vowel(word: Str) -> Int? { word.bytes.find_where(letter => "aeiou".has(letter)) }
+
 pub fn split_word(word: Str) -> Word {
   claim result.text() == word and is_cut_at_first_vowel(result)
 
-  vowel = word.bytes.find_where(letter => "aeiou".has(letter)) else panic("a word has no vowel")
+  vowel = first_vowel(word) else panic("a word has no vowel")
   Word { sound: word[..vowel], ending: word[vowel..] }
 }
 

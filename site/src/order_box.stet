@@ -1,6 +1,6 @@
 // The box that asks what Table Two will have.
 import widgets/dialog
-import ./ordering { taken_sounds }
+import ./ordering { longest_word, shortest_word, taken_sounds }
 import ./tonight
 import ./wording
 
@@ -42,7 +42,7 @@ pub view OrderBox(on.close) {
         />
       </label>
       <div id="order-note">
-        <small>"Two words of 3 to 10 letters, each beginning with a consonant."</small>
+        <small>"Two words of {shortest_word} to {longest_word} letters, each beginning with a consonant."</small>
         <p class="taken">
           "These opening sounds are taken by the other tables: "
           <b>{wording.listed(taken_sounds(tonight.evening))}</b>"."

@@ -1,16 +1,18 @@
 // Taking the player's order for Table Two.
 import ./kitchen { Evening }
-import ./menu { Clash, Word, can_share_a_menu, is_vowel, open_alike, split_word, table_two }
+import ./menu {
+  Clash, Word, can_share_a_menu, first_vowel, is_vowel, open_alike, split_word, table_two,
+}
 
-const shortest_word = 3
-const longest_word = 10
+pub const shortest_word = 3
+pub const longest_word = 10
 
 pub type Place = first | second
 
 pub table Flaw     | complaint: Str {
   not_letters      | "can only have the letters a to z"
-  too_short        | "needs at least 3 letters"
-  too_long         | "can't have more than 10 letters"
+  too_short        | "needs at least {shortest_word} letters"
+  too_long         | "can't have more than {longest_word} letters"
   opens_with_vowel | "can't begin with a, e, i, o or u, or it would have no sound to swap"
   no_vowel         | "needs an a, e, i, o or u"
 }
@@ -26,6 +28,7 @@ pub type Refusal =
 // Capitals and extra spaces are ignored.
 fn words_of(text: Str) -> List<Text> { text.lower_ascii().words().list().map(word => "{word}") }
 
+// This gives the limits again, so that a mistake in the code's would show.
 spec fn is_orderable(word: Str) -> Bool {
   3 <= word.size <= 10
     and (every letter in word.bytes { 'a' <= letter <= 'z' })
@@ -39,8 +42,8 @@ fn flaw_in(word: Str) -> Flaw? {
   if not word.bytes.all(letter => letter is 'a'..='z') { return :not_letters }
   if word.size < shortest_word { return :too_short }
   if word.size > longest_word { return :too_long }
-  if "aeiou".has(word[0]) { return :opens_with_vowel }
-  if word.bytes.any(letter => "aeiou".has(letter)) { none } else { :no_vowel }
+  vowel = first_vowel(word) else return :no_vowel
+  if vowel == 0 { :opens_with_vowel } else { none }
 }
 
 fn read_word(word: Str, place: Place) -> Word {
