@@ -1,7 +1,7 @@
-import test_tabs { becomes_true, css, open_tab, wait }
+import test_tabs { css, open_tab, wait }
 import ./page_helpers {
   choose_option, follow_the_hints, is_asking, loops, play_out, press_pot_luck, prompt, restore,
-  score, swap, wait_for_spooner, win_monday,
+  score, swap, wait_for_pot_luck, wait_for_spooner, win_monday,
 }
 
 with test_tabs
@@ -109,7 +109,7 @@ test "pot luck deals a room that the hints can win" {
   set_time_limit(120s)
   tab = open_tab("/")
   press_pot_luck(tab)
-  expect becomes_true(30s, () => tab.texts(css(".evening h2")) == ["Pot luck"])
+  wait_for_pot_luck(tab)
   follow_the_hints(tab)
   expect tab.has_text(css(".result h2"), "You win") and tab.is_visible("Deal a pot luck")
 }

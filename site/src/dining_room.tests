@@ -1,5 +1,5 @@
-import test_tabs { BoundingBox, css, open_blank_tab, open_tab, wait }
-import ./page_helpers { plate, restore, score }
+import test_tabs { BoundingBox, css, open_tab, wait }
+import ./page_helpers { open_phone, plate, restore, score }
 
 with test_tabs
 
@@ -68,11 +68,7 @@ test "a double click takes one coin" {
 }
 
 test "on a phone the room stands upright, fits, and is played by touch" {
-  tab = open_blank_tab()
-  tab.add_touch_screen()
-  tab.visit("/")
-  tab.resize(each(320, 390), 800)
-  wait(1s)
+  tab = open_phone(each(320, 390), 800)
   room = tab.bounding_box(css(".dining-room"))
   expect room.height > room.width and not tab.overflows_horizontally(css("html"))
   tab.tap(plate("dow"))

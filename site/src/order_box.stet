@@ -42,7 +42,9 @@ pub view OrderBox(on.close) {
         />
       </label>
       <div id="order-note">
-        <small>"Two words of {shortest_word} to {longest_word} letters, each beginning with a consonant."</small>
+        <small>
+          "Two words of {shortest_word} to {longest_word} letters, each beginning with a consonant."
+        </small>
         <p class="taken">
           "These opening sounds are taken by the other tables: "
           <b>{wording.listed(taken_sounds(tonight.evening))}</b>"."

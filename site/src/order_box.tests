@@ -1,7 +1,7 @@
-import test_tabs { BrowserTab, becomes_true, css, open_blank_tab, open_tab, wait }
+import test_tabs { BrowserTab, css, open_tab }
 import ./page_helpers {
-  choose_option, go_over_the_game, hint, is_asking, loops, order, plate, play_out, press_pot_luck,
-  prompt, restore, score, swap,
+  choose_option, expect_dialog_to_fit, go_over_the_game, hint, is_asking, loops, open_phone, order,
+  plate, play_out, press_pot_luck, prompt, restore, score, swap, wait_for_pot_luck,
 }
 import ./week { Night }
 
@@ -36,11 +36,6 @@ fn can_order(tab: BrowserTab) -> Bool {
   is_disabled = tab.is_disabled("Order for Table Two")
   tab.press("escape")
   not is_disabled
-}
-
-fn wait_for_pot_luck(tab: BrowserTab) {
-  expect becomes_true(30s, () => tab.count(css("[aria-busy='true']")) == 0)
-  expect tab.texts(css(".evening h2")) == ["Pot luck"]
 }
 
 fn win_with_turkey_jelly(tab: BrowserTab) {
@@ -195,19 +190,14 @@ test "a reload brings back the pork chops, and so does ordering them, with their
 
 test "on a phone, a long dish is ordered by keyboard alone, and its words fit their plates" {
   set_time_limit(120s)
-  tab = open_blank_tab()
-  tab.add_touch_screen()
-  tab.visit("/")
+  tab = open_phone(375, 667)
   tab.set_reduced_motion(true)
-  tab.resize(375, 667)
-  wait(1s)
   tab.press_in("Options", "enter")
   for key in ["down", "down", "enter"] { tab.press(key) }
   expect tab.is_focused("Dish")
   tab.press("enter")
-  box = tab.bounding_box(css("dialog"))
-  expect refusal(tab) != "" and box.x >= 0.0 and box.x + box.width <= 375.0
-  expect box.y >= 0.0 and box.y + box.height <= 667.0
+  expect refusal(tab) != ""
+  expect_dialog_to_fit(tab, 375, 667)
   tab.type("Dish", "strawberry turnovers")
   tab.press("enter")
   expect dish_at(tab, "Two") == "tawberry strurnovers" and tab.is_focused("Options")
@@ -291,9 +281,8 @@ test "on a phone, the taken sounds, the text, a refusal and both buttons can all
   tab.click(each("Monday", "Friday"))
   order(tab, "kale pie")
   expect refusal(tab) != ""
+  expect_dialog_to_fit(tab, width, height)
   box = tab.bounding_box(css("dialog"))
-  expect box.x >= 0.0 and box.x + box.width <= F64(width)
-  expect box.y >= 0.0 and box.y + box.height <= F64(height)
   for part in [css(".taken"), "Dish", css(".refusal"), "Cancel", "Order"] {
     seen = tab.bounding_box(part)
     expect seen.x >= box.x and seen.x + seen.width <= box.x + box.width

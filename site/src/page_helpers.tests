@@ -1,4 +1,19 @@
-import test_tabs { BrowserTab, becomes_true, css }
+import test_tabs { BrowserTab, becomes_true, css, open_blank_tab, wait }
+
+pub fn open_phone(width: Int, height: Int) -> BrowserTab {
+  tab = open_blank_tab()
+  tab.add_touch_screen()
+  tab.visit("/")
+  tab.resize(width, height)
+  wait(1s)
+  tab
+}
+
+pub fn expect_dialog_to_fit(tab: BrowserTab, width: Int, height: Int) {
+  box = tab.bounding_box(css("dialog"))
+  expect box.x >= 0.0 and box.x + box.width <= F64(width)
+  expect box.y >= 0.0 and box.y + box.height <= F64(height)
+}
 
 pub fn plate(word: Str) -> Text { css(".plate[aria-label^='{word},']") }
 
@@ -24,6 +39,17 @@ pub fn order(tab: BrowserTab, dish: Str) {
 }
 
 pub fn press_pot_luck(tab: BrowserTab) { tab.click(css("button", text: "Pot luck")) }
+
+// Names the evening and the red waiter.
+pub fn chosen(tab: BrowserTab) -> Text {
+  pressed = tab.texts(css(".calendar [aria-pressed='true']")).join("")
+  "{pressed} against {tab.texts(css(".by-rival .name")).join("")}"
+}
+
+pub fn wait_for_pot_luck(tab: BrowserTab) {
+  expect becomes_true(30s, () => tab.count(css("[aria-busy='true']")) == 0)
+  expect chosen(tab).starts_with("Pot luck") and tab.texts(css(".evening h2")) == ["Pot luck"]
+}
 
 pub fn choose_by_label(tab: BrowserTab, label: Str) {
   match label {

@@ -1,8 +1,8 @@
 import random
-import test_tabs { BrowserTab, becomes_true, css, open_blank_tab, open_tab, wait }
+import test_tabs { BrowserTab, becomes_true, css, open_tab, wait }
 import ./page_helpers {
-  choose_by_label, choose_option, hint, is_asking, open_the_pork_chops, plate, press_pot_luck,
-  restore, score, win_monday,
+  choose_by_label, choose_option, chosen, expect_dialog_to_fit, hint, is_asking, open_phone,
+  open_the_pork_chops, plate, press_pot_luck, restore, score, wait_for_pot_luck, win_monday,
 }
 
 with test_tabs
@@ -13,16 +13,6 @@ fn monday_in_progress() -> BrowserTab {
   tab = open_tab("/")
   restore(tab, "deep")
   tab
-}
-
-// Names the evening and the red waiter.
-fn chosen(tab: BrowserTab) -> Text {
-  pressed = tab.texts(css(".calendar [aria-pressed='true']")).join("")
-  "{pressed} against {tab.texts(css(".by-rival .name")).join("")}"
-}
-
-fn wait_for_pot_luck(tab: BrowserTab) {
-  expect becomes_true(30s, () => chosen(tab).starts_with("Pot luck"))
 }
 
 test "a game is kept through two questions, and left at the third" {
@@ -181,16 +171,10 @@ test "the Escape that answers the question doesn't put a picked word down" {
 }
 
 test "on a phone the question fits, and is answered by touch" {
-  tab = open_blank_tab()
-  tab.add_touch_screen()
-  tab.visit("/")
-  tab.resize(320, 568)
-  wait(1s)
+  tab = open_phone(320, 568)
   tab.tap("Restore deep")
   tab.tap("Tuesday")
-  box = tab.bounding_box(css("dialog"))
-  expect box.x >= 0.0 and box.x + box.width <= 320.0
-  expect box.y >= 0.0 and box.y + box.height <= 568.0
+  expect_dialog_to_fit(tab, 320, 568)
   tab.tap("Keep playing")
   expect score(tab) == one_swap_in
   tab.tap("Tuesday")

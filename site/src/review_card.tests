@@ -1,7 +1,8 @@
-import test_tabs { BrowserTab, becomes_true, css, open_blank_tab, open_tab, wait }
+import test_tabs { BrowserTab, becomes_true, css, open_tab, wait }
 import ./page_helpers {
-  is_asking, prompt, score, swap, wait_for_review, choose_by_label, choose_option, follow_the_hints,
-  go_over_the_game, open_the_pork_chops, play_out, summary, wait_for_spooner,
+  choose_by_label, choose_option, follow_the_hints, go_over_the_game, is_asking, open_phone,
+  open_the_pork_chops, play_out, prompt, score, summary, swap, wait_for_pot_luck, wait_for_review,
+  wait_for_spooner,
 }
 
 with test_tabs
@@ -279,11 +280,7 @@ test "a review works by keyboard" {
 
 test "on a phone a review fits, and each of its buttons brings the room into sight" {
   set_time_limit(120s)
-  tab = open_blank_tab()
-  tab.add_touch_screen()
-  tab.visit("/")
-  tab.resize(320, 568)
-  wait(1s)
+  tab = open_phone(320, 568)
   lose_tuesday(tab)
   tab.tap("Go over the game")
   wait_for_review(tab)
@@ -317,7 +314,7 @@ test "a pot luck can be gone over, and following the hints makes no slips" {
   set_time_limit(120s)
   tab = open_tab("/")
   choose_by_label(tab, "Pot luck")
-  expect becomes_true(30s, () => tab.texts(css(".evening h2")) == ["Pot luck"])
+  wait_for_pot_luck(tab)
   follow_the_hints(tab)
   go_over_the_game(tab)
   tips = tab.texts(css(".tips b")).filter_map(count => count.to_int())
