@@ -1,5 +1,5 @@
 import random
-import ./helpers { Deal, played, wandered }
+import ./helpers { Deal, play_by_words, played, wandered }
 import ./kitchen { Evening, Plan }
 import ./ordering { take_order }
 
@@ -62,20 +62,6 @@ test "a coin leaves room for one on a shorter arrow" {
   expect_a_clear_coin_for_each_tip(evening, played(evening.start, [swap]), false)
 }
 
-// Makes each of these swaps, which name two plates as they read at the time.
-fn after_swapping(evening: Evening, swaps: [Str]) -> Service {
-  var now = copy evening.start
-  for swap in swaps {
-    plates =
-      List.filled_by(now.board.size(), word => evening.menu.as_served(now.board, word).text())
-    words =
-      swap.split(' ').list().map(name => plates.find(name) else panic("no plate reads {name}"))
-    now = played(now, [(words[0], words[1])])
-  }
-
-  now
-}
-
 // Lists the word that each coin restores.
 fn coin_words(evening: Evening, now: Service, is_upright: Bool) -> List<Text> {
   plan = FloorPlan(evening.menu, now, is_upright)
@@ -86,7 +72,7 @@ fn coin_words(evening: Evening, now: Service, is_upright: Bool) -> List<Text> {
 test "on an upright screen, a short arrow has a coin though a longer one passes it" {
   set_time_limit(120s)
   evening = kitchen.pot_luck(each(7388, 12457))
-  now = after_swapping(evening, ["glalmon tack"])
+  now = play_by_words(evening, ["glalmon tack"], :friend).now()
   expect coin_words(evening, now, true) == ["beans", "glazed", "smoked", "turtle"]
   expect_a_clear_coin_for_each_tip(evening, now, true)
 }
@@ -94,9 +80,10 @@ test "on an upright screen, a short arrow has a coin though a longer one passes 
 test "on a wide screen, four tips that are close together have four coins" {
   set_time_limit(120s)
   evening = kitchen.pot_luck(846228)
-  now = after_swapping(evening, [
+  swaps: List<Text> = [
     "nesame stumplings", "doodles numplings", "stesame seamed", "grawns meamy", "jilled rushroom",
-  ])
+  ]
+  now = play_by_words(evening, swaps, :friend).now()
   expect coin_words(evening, now, false) == ["grilled", "jumbo", "mushroom", "risotto"]
   expect_a_clear_coin_for_each_tip(evening, now, false)
 }

@@ -61,6 +61,39 @@ pub fn game_of(start: Service, swaps: [(Int, Int)]) -> Game {
 
 pub fn played(start: Service, swaps: [(Int, Int)]) -> Service { game_of(start, swaps).now() }
 
+pub fn plates(evening: Evening, now: Service) -> List<Text> {
+  List.filled_by(now.board.size(), word => evening.menu.as_served(now.board, word).text())
+}
+
+// Makes each swap in turn. A swap is two words, as they read on their plates at the time.
+pub fn play_by_words(
+  evening: Evening,
+  swaps: [Text],
+  opponent: Opponent,
+) -> Game {
+  var game = Game(evening.start)
+  for swap in swaps {
+    served = plates(evening, game.now())
+    words = swap.split(' ').list().map(word => served.find(word) else panic("no plate has {word}"))
+    expect game.play(Swap { a: words[0], b: words[1] })
+    if opponent == :spooner { let_spooner_serve(edit game) }
+  }
+
+  game
+}
+
+pub fn let_spooner_serve(edit game: Game) {
+  while game.now().turn == :rival and solver.advise(game.now()) is some(advice) {
+    expect game.play(advice.swap)
+  }
+}
+
+// These are your swaps against Spooner. The last opens a loop of 6, where one of 5 would have won.
+pub const wednesdays_draw: List<Text> = [
+  "bromato tawberry", "spoth brawberry", "tricy strifle", "stricy spawberry", "boast pops",
+  "choast rops", "sudge smango",
+]
+
 // Plays to the end. Your swaps are random about half of the time, and so are a friend's.
 pub fn sloppy_game(start: Service, opponent: Opponent, seed: Int) -> Game {
   var game = Game(start), rng = random.new(seed)

@@ -1,6 +1,6 @@
 import test_tabs { css, open_tab, wait }
 import ./page_helpers {
-  loops, open_the_pork_chops, restore, score, swap, wait_for_spooner, win_monday,
+  draw_on_wednesday, loops, open_the_pork_chops, restore, score, swap, wait_for_spooner, win_monday,
 }
 
 with test_tabs
@@ -47,17 +47,7 @@ test "the loops and tips that Spooner quotes are those of the boards that he sho
 
 test "Spooner tells you of a shorter loop that you could have opened" {
   tab = open_tab("/")
-  tab.click("Wednesday")
-  swap(tab, "bromato", "tawberry")
-  swap(tab, "spoth", "brawberry")
-  swap(tab, "tricy", "strifle")
-  swap(tab, "stricy", "spawberry")
-  swap(tab, "boast", "pops")
-  wait_for_spooner(tab)
-  swap(tab, "choast", "rops")
-  swap(tab, "sudge", "smango")
-  wait_for_spooner(tab)
-  expect tab.is_visible("It's a draw, 7 all")
+  draw_on_wednesday(tab)
   expect tab.texts(css("blockquote")) == [
     "On swap 7 I passed up a tip and left you a loop of 2. "
       + "You took 2 tips, and then you opened a loop of 6, "

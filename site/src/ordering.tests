@@ -1,10 +1,10 @@
-import ./helpers { Deal, rude_words, screened }
+import ./helpers { Deal, plates, rude_words, screened }
 import ./menu { Dish }
 import ./week { Night }
 
-fn plates(evening: Evening) -> List<Text> {
-  board = evening.start.board
-  List.filled_by(board.size(), word => evening.menu.as_served(board, word).text())
+fn served_at_table_two(night: Night, text: Str) -> List<Text> {
+  ordered = take_order(night.evening(), text)
+  ordered.start.room.words_at(1).map(word => plates(ordered, ordered.start)[word])
 }
 
 fn why_refused(night: Night, text: Str) -> Text? {
@@ -15,12 +15,13 @@ fn why_refused(night: Night, text: Str) -> Text? {
 test "an order takes the pork chops' place, whatever its capitals and spaces" {
   monday = Night.monday.evening()
   ordered = take_order(monday, each("jumbo waffles", "  Jumbo   WAFFLES ", "jumbo\twaffles"))
-  expect plates(ordered) == plates(monday)[..4] + ["wumbo", "jaffles"] + plates(monday)[6..]
+  usual = plates(monday, monday.start)
+  expect plates(ordered, ordered.start) == usual[..4] + ["wumbo", "jaffles"] + usual[6..]
   expect ordered.menu.dishes[1] == Dish { name: "jumbo waffles", picture: "🍽️" }
 }
 
 test "a word can have as few as 3 letters, or as many as 10" {
-  expect plates(take_order(Night.monday.evening(), "strawberry jam"))[4..6] == ["jawberry", "stram"]
+  expect served_at_table_two(:monday, "strawberry jam") == ["jawberry", "stram"]
 }
 
 test "each refusal says why" {
@@ -84,7 +85,7 @@ test "an innocent order that would be served as an obscenity is refused" {
 }
 
 test "Tuesday has no w, so it takes a lamb shank" {
-  expect plates(take_order(Night.tuesday.evening(), "lamb shank"))[3..5] == ["shamb", "frank"]
+  expect served_at_table_two(:tuesday, "lamb shank") == ["shamb", "frank"]
 }
 
 test "a sound in another spelling is refused, and the sentence gives both" {
@@ -110,9 +111,9 @@ test "an order's own two words can't spell one sound in two ways" {
 }
 
 test "plates keep the letters that were typed" {
-  expect plates(take_order(Night.monday.evening(), "pho wontons"))[4..6] == ["wo", "phontons"]
-  expect plates(take_order(Night.wednesday.evening(), "kale pie"))[3..5] == ["pale", "kie"]
-  expect plates(take_order(Night.wednesday.evening(), "quail pie"))[3..5] == ["puail", "qie"]
+  expect served_at_table_two(:monday, "pho wontons") == ["wo", "phontons"]
+  expect served_at_table_two(:wednesday, "kale pie") == ["pale", "kie"]
+  expect served_at_table_two(:wednesday, "quail pie") == ["puail", "qie"]
 }
 
 test "the dish that's being replaced clashes with nothing" {

@@ -1,4 +1,5 @@
 import test_tabs { BrowserTab, becomes_true, css, open_blank_tab, wait }
+import ./helpers { wednesdays_draw }
 
 pub fn open_phone(width: Int, height: Int) -> BrowserTab {
   tab = open_blank_tab()
@@ -115,6 +116,18 @@ pub fn play_out(tab: BrowserTab, steps: [Str]) {
       (first, second) => swap(tab, first, second else panic("a swap needs two words"))
     }
   }
+}
+
+pub fn draw_on_wednesday(tab: BrowserTab) {
+  tab.click("Wednesday")
+  for at, words in wednesdays_draw {
+    play_out(tab, [words])
+
+    // Your fifth and seventh swaps are the ones that earn no tip.
+    if at is 4 | 6 { wait_for_spooner(tab) }
+  }
+
+  expect tab.is_visible("It's a draw, 7 all")
 }
 
 pub fn summary(tab: BrowserTab) -> Text { tab.texts(css(".summary")).join("") }

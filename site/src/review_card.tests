@@ -1,8 +1,8 @@
 import test_tabs { BrowserTab, becomes_true, css, open_tab, wait }
 import ./page_helpers {
-  choose_by_label, choose_option, follow_the_hints, go_over_the_game, is_asking, open_phone,
-  open_the_pork_chops, play_out, prompt, score, summary, swap, wait_for_pot_luck, wait_for_review,
-  wait_for_spooner,
+  choose_by_label, choose_option, draw_on_wednesday, follow_the_hints, go_over_the_game, is_asking,
+  open_phone, open_the_pork_chops, play_out, prompt, score, summary, swap, wait_for_pot_luck,
+  wait_for_review, wait_for_spooner,
 }
 
 with test_tabs
@@ -299,12 +299,7 @@ test "on a phone a review fits, and each of its buttons brings the room into sig
 test "a drawn game can be gone over" {
   set_time_limit(120s)
   tab = open_tab("/")
-  tab.click("Wednesday")
-  play_out(tab, [
-    "bromato tawberry", "spoth brawberry", "tricy strifle", "stricy spawberry", "boast pops",
-    "wait", "choast rops", "sudge smango", "wait",
-  ])
-  expect tab.is_visible("It's a draw, 7 all")
+  draw_on_wednesday(tab)
   go_over_the_game(tab)
   expect slips(tab).last() == "Turning point."
   expect slips(tab).any(slip => slip.contains("to a draw."))

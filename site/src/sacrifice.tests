@@ -1,5 +1,7 @@
 import random { Rng }
-import ./helpers { Deal, game_of, quiet_room, wandered }
+import ./helpers {
+  Deal, game_of, let_spooner_serve, play_by_words, quiet_room, wandered, wednesdays_draw,
+}
 import ./opponent { verdict }
 import ./service { Service, Swap }
 import ./solver
@@ -85,37 +87,12 @@ test "if service ends with his split, you have no turn for him to explain" {
   expect game.now().turn == :you and speeches(game).is_empty()
 }
 
-// Plays a night against Spooner. Each of your swaps is two words, as they read on their plates.
-fn against_spooner(night: Night, swaps: [Str]) -> Game {
-  evening = night.evening()
-  var game = Game(evening.start)
-  for swap in swaps {
-    board = game.now().board
-    plates = List.filled_by(board.size(), word => evening.menu.as_served(board, word).text())
-    words = swap.split(' ').list().map(word => plates.find(word) else panic("no plate has {word}"))
-    expect game.play(Swap { a: words[0], b: words[1] })
-    let_spooner_serve(edit game)
-  }
-
-  game
-}
-
-fn let_spooner_serve(edit game: Game) {
-  while game.now().turn == :rival and solver.advise(game.now()) is some(advice) {
-    expect game.play(advice.swap)
-  }
-}
-
-// After these, you can open a loop of 5 or of 6.
-fn wednesday_ending_with(last: Str) -> Game {
-  against_spooner(:wednesday, [
-    "bromato tawberry", "spoth brawberry", "tricy strifle", "stricy spawberry", "boast pops",
-    "choast rops", last,
-  ])
+fn against_spooner(night: Night, swaps: [Text]) -> Game {
+  play_by_words(night.evening(), swaps, :spooner)
 }
 
 test "if you could have opened a shorter loop, he says so" {
-  game = wednesday_ending_with("sudge smango")
+  game = against_spooner(:wednesday, wednesdays_draw)
   expect verdict(:spooner, game.now()) == "It's a draw, 7 all"
   expect speeches(game) == [
     "On swap 7 I passed up a tip and left you a loop of 2. "
@@ -125,7 +102,7 @@ test "if you could have opened a shorter loop, he says so" {
 }
 
 test "if you opened the shortest loop, he says that you had to" {
-  game = wednesday_ending_with("bow fot")
+  game = against_spooner(:wednesday, wednesdays_draw[..6] + ["bow fot"])
   expect verdict(:spooner, game.now()) == "You win, 7 to 6"
   expect speeches(game) == [
     "On swap 7 I passed up a tip and left you a loop of 2. "
@@ -165,7 +142,7 @@ test "after naming a loop that you didn't open, he says which one his tips came 
 }
 
 test "on Saturday he explains shutting a loop, but not until his next turn has ended" {
-  swaps = ["mops stelt", "stops dacked", "chork pacon", "dops chacon", "bouble spoth"]
+  swaps: List<Text> = ["mops stelt", "stops dacked", "chork pacon", "dops chacon", "bouble spoth"]
   early = against_spooner(:saturday, swaps)
   expect early.swaps_made() == 7 and speeches(early).is_empty()
   expect speeches(against_spooner(:saturday, swaps + ["bouble bromato"])) == [
@@ -175,7 +152,7 @@ test "on Saturday he explains shutting a loop, but not until his next turn has e
 }
 
 test "on Friday he shuts two loops in a row, and explains each after two more turns" {
-  swaps = ["spops pesame", "prumbo dalamari", "chork crisotto"]
+  swaps: List<Text> = ["spops pesame", "prumbo dalamari", "chork crisotto"]
   first = "On swap 5 I passed up a tip and split a loop of 4 into shut loops of 2 and 2. "
     + "You then opened a loop of 5, though you could have opened a loop of 4. "
     + "From the loop of 5 I took 1 tip."
