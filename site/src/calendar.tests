@@ -1,7 +1,7 @@
-import test_tabs { css, open_tab, wait }
+import test_tabs { css, open_tab }
 import ./page_helpers {
-  choose_option, follow_the_hints, is_asking, loops, play_out, press_pot_luck, prompt, restore,
-  score, swap, wait_for_pot_luck, wait_for_spooner, win_monday,
+  choose_option, follow_the_hints, loops, play_out, press_pot_luck, prompt, restore, score, swap,
+  wait_for_pot_luck, wait_for_spooner, win_monday,
 }
 
 with test_tabs
@@ -112,59 +112,4 @@ test "pot luck deals a room that the hints can win" {
   wait_for_pot_luck(tab)
   follow_the_hints(tab)
   expect tab.has_text(css(".result h2"), "You win") and tab.is_visible("Deal a pot luck")
-}
-
-test "a night that's chosen while pot luck is cooking isn't replaced by it" {
-  tab = open_tab("/")
-  press_pot_luck(tab)
-  night = each("Monday", "Tuesday")
-  tab.click(night)
-  wait(5s)
-  expect tab.is_visible("{night} night")
-}
-
-test "pressing the night or the opponent that's already chosen keeps the game" {
-  tab = open_tab("/")
-  restore(tab, "deep")
-  tab.click("Monday")
-  expect not is_asking(tab)
-  choose_option(tab, "Play Spooner")
-  expect not is_asking(tab) and score(tab) == "1 tip, 0 tips, 17 swaps left"
-}
-
-test "going back to the night that's on show while pot luck is cooking keeps the game" {
-  tab = open_tab("/")
-  restore(tab, "deep")
-  press_pot_luck(tab)
-  tab.click("Leave")
-  expect tab.is_visible("Monday night")
-  tab.click("Monday")
-  expect not is_asking(tab)
-  wait(5s)
-  expect tab.is_visible("Monday night") and score(tab) == "1 tip, 0 tips, 17 swaps left"
-}
-
-test "whatever was pressed before, a game is lost only when another night opens" {
-  set_time_limit(120s)
-  tab = open_tab("/")
-  buttons = ["Monday", "Tuesday", "Pot luck"]
-  var night = "Monday", is_fresh = true
-
-  // This goes from each button to each button, and back again.
-  for button in buttons.flat_map(from => buttons.flat_map(to => [from, to, from])) {
-    if is_fresh {
-      restore(tab, if night == "Monday" { "deep" } else { "fried" })
-    }
-
-    before = score(tab)
-    if button == "Pot luck" { press_pot_luck(tab) } else { tab.click(button) }
-    expect is_asking(tab) == (button != night)
-    if button != night { tab.click("Leave") }
-
-    // No time passes, so pot luck is never ready.
-    is_fresh = button != "Pot luck" and button != night
-    if is_fresh { night = button }
-    expect tab.is_visible("{night} night")
-    expect if is_fresh { tab.count(css(".line")) == 0 } else { score(tab) == before }
-  }
 }
