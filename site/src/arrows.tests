@@ -1,35 +1,21 @@
 import random
 import ./helpers { Deal, play_by_words, played, wandered }
 import ./kitchen { Evening, Plan }
+import ./menu { Menu }
 import ./ordering { take_order }
 
-fn expect_an_arrow_for_each_garbled_word(evening: Evening, now: Service, is_upright: Bool) {
-  plan = FloorPlan(evening.menu, now, is_upright)
+fn expect_an_arrow_for_each_garbled_word(menu: Menu, plan: FloorPlan, now: Service) {
   routed = lay_out(plan, now).arrows
   expect routed.size == now.served_by.count(server => server is none)
   for arrow in routed {
-    expect plan.plates[arrow.from].word.sound == evening.menu.words[arrow.to].sound
+    expect plan.plates[arrow.from].word.sound == menu.words[arrow.to].sound
     expect plan.plates[arrow.from].area.is_near(arrow.points[0], 10.0)
     expect plan.plates[arrow.to].area.is_near(arrow.points[arrow.points.size - 1], 24.0)
     expect arrow.points.all(point => plan.floor().is_near(point, 0.0))
   }
 }
 
-test "each arrow runs from a garbled word to its sound's home" (
-  deal: Deal,
-  picks: List<u8>,
-  is_upright: Bool,
-) {
-  set_time_limit(120s)
-  evening = deal.evening()
-  expect_an_arrow_for_each_garbled_word(evening, wandered(evening.start, picks), is_upright)
-}
-
-fn expect_a_clear_coin_for_each_tip(evening: Evening, now: Service, is_upright: Bool) {
-  expect_clear_coins(FloorPlan(evening.menu, now, is_upright), now)
-}
-
-fn expect_clear_coins(plan: FloorPlan, now: Service) {
+fn expect_a_clear_coin_for_each_tip(plan: FloorPlan, now: Service) {
   Layout { arrows, coins } = lay_out(plan, now)
   swaps = coins.map(coin => Swap { a: min(coin.from, coin.to), b: max(coin.from, coin.to) })
   expect swaps.sorted_by(swap => (swap.a, swap.b))
@@ -42,6 +28,17 @@ fn expect_clear_coins(plan: FloorPlan, now: Service) {
   }
 }
 
+test "each arrow runs from a garbled word to its sound's home" (
+  deal: Deal,
+  picks: List<u8>,
+  is_upright: Bool,
+) {
+  set_time_limit(120s)
+  evening = deal.evening()
+  now = wandered(evening.start, picks)
+  expect_an_arrow_for_each_garbled_word(evening.menu, FloorPlan(evening.menu, now, is_upright), now)
+}
+
 test "each tip has a coin, which covers no word and no other coin" (
   deal: Deal,
   picks: List<u8>,
@@ -49,7 +46,8 @@ test "each tip has a coin, which covers no word and no other coin" (
 ) {
   set_time_limit(120s)
   evening = deal.evening()
-  expect_a_clear_coin_for_each_tip(evening, wandered(evening.start, picks), is_upright)
+  now = wandered(evening.start, picks)
+  expect_a_clear_coin_for_each_tip(FloorPlan(evening.menu, now, is_upright), now)
 }
 
 // In each of these pot luck rooms, one arrow has few places for its coin, and another passes by.
@@ -59,7 +57,8 @@ test "a coin leaves room for one on a shorter arrow" {
     ([2, 2, 2, 3, 3, 5], Swap { a: 9, b: 13 }, 6854, (10, 15)),
   )
   evening = kitchen.cook(Plan { sizes, slip, swaps: 16 }, seed)
-  expect_a_clear_coin_for_each_tip(evening, played(evening.start, [swap]), false)
+  now = played(evening.start, [swap])
+  expect_a_clear_coin_for_each_tip(FloorPlan(evening.menu, now, false), now)
 }
 
 // Lists the word that each coin restores.
@@ -74,7 +73,7 @@ test "on an upright screen, a short arrow has a coin though a longer one passes 
   evening = kitchen.pot_luck(each(7388, 12457))
   now = play_by_words(evening, ["glalmon tack"], :friend).now()
   expect coin_words(evening, now, true) == ["beans", "glazed", "smoked", "turtle"]
-  expect_a_clear_coin_for_each_tip(evening, now, true)
+  expect_a_clear_coin_for_each_tip(FloorPlan(evening.menu, now, true), now)
 }
 
 test "on a wide screen, four tips that are close together have four coins" {
@@ -85,7 +84,7 @@ test "on a wide screen, four tips that are close together have four coins" {
   ]
   now = play_by_words(evening, swaps, :friend).now()
   expect coin_words(evening, now, false) == ["grilled", "jumbo", "mushroom", "risotto"]
-  expect_a_clear_coin_for_each_tip(evening, now, false)
+  expect_a_clear_coin_for_each_tip(FloorPlan(evening.menu, now, false), now)
 }
 
 // An order's sound can be nine letters long, and so can its ending.
@@ -96,11 +95,6 @@ table Mouthful | dish: Str {
   one_of_each  | "mmmmmmmmma wammmmmmmm"
 }
 
-fn expect_a_clear_room(evening: Evening, now: Service, is_upright: Bool) {
-  expect_an_arrow_for_each_garbled_word(evening, now, is_upright)
-  expect_a_clear_coin_for_each_tip(evening, now, is_upright)
-}
-
 test "the widest orders leave room for each arrow and coin" (
   deal: Deal,
   mouthful: Mouthful,
@@ -109,7 +103,10 @@ test "the widest orders leave room for each arrow and coin" (
 ) {
   set_time_limit(120s)
   evening = take_order(deal.evening(), mouthful.dish)
-  expect_a_clear_room(evening, wandered(evening.start, picks), is_upright)
+  now = wandered(evening.start, picks)
+  plan = FloorPlan(evening.menu, now, is_upright)
+  expect_an_arrow_for_each_garbled_word(evening.menu, plan, now)
+  expect_a_clear_coin_for_each_tip(plan, now)
 }
 
 // On Thursday the two plates touch, and in the pot luck a coin has just a sliver between them.
@@ -122,7 +119,10 @@ test "an arrow and its coin find room between two of the widest plates" {
     board.swap(word, board.sounds.find(sound) else panic("a sound is on no plate"))
   }
 
-  expect_a_clear_room(evening, Service.open(room, board, 9) else panic("a word is restored"), false)
+  now = Service.open(room, board, 9) else panic("a word is restored")
+  plan = FloorPlan(evening.menu, now, false)
+  expect_an_arrow_for_each_garbled_word(evening.menu, plan, now)
+  expect_a_clear_coin_for_each_tip(plan, now)
 }
 
 // Shuffles the sounds of two neighboring tables, so that many tips cross one gap, and makes the
@@ -151,12 +151,12 @@ test "however crowded the room, each tip has a clear coin" (
   set_time_limit(120s)
   for shuffle in 0..8 {
     (plan, now) = crowded(deal, Int(seed) + shuffle, is_upright)
-    expect_clear_coins(plan, now)
+    expect_a_clear_coin_for_each_tip(plan, now)
   }
 }
 
 test "an arrow whose best arc has no room for a coin still gets one" {
   (seed, is_upright) = each((89, false), (152, true), (320, true), (377, false))
   (plan, now) = crowded(:pot_luck(u32(seed)), seed, is_upright)
-  expect_clear_coins(plan, now)
+  expect_a_clear_coin_for_each_tip(plan, now)
 }
