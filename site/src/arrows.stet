@@ -77,9 +77,9 @@ spec fn lies_on(coin: Coin, arrow: Arrow) -> Bool {
     and any point in arrow.points { identical(point, coin.center) }
 }
 
-spec fn are_all_apart(coins: [Coin]) -> Bool {
+spec fn can_all_be_pressed(coins: [Coin]) -> Bool {
   every later in 0..coins.size {
-    every earlier in 0..later { are_apart(coins[earlier].center, coins[later].center) }
+    every earlier in 0..later { can_both_be_pressed(coins[earlier].center, coins[later].center) }
   }
 }
 
@@ -101,7 +101,7 @@ pub fn lay_out(plan: FloorPlan, now: Service) -> Layout {
   }
 
   // A press on one coin never takes another.
-  claim are_all_apart(result.coins)
+  claim can_all_be_pressed(result.coins)
 
   routed = route_all(plan, now)
   var arrows = routed.filter(arrow => not needs_coin(now, arrow)), coins = List<Coin>()
@@ -117,7 +117,7 @@ pub fn lay_out(plan: FloorPlan, now: Service) -> Layout {
       any arrow in arrows { lies_on(coin, arrow) }
     }
 
-    invariant are_all_apart(coins)
+    invariant can_all_be_pressed(coins)
 
     // An arrow that has no room for its coin takes another bend.
     arrow = if has_room(plan, coins, planned) {
@@ -152,12 +152,12 @@ fn best_spot(
   routed: [Arrow],
 ) -> Point {
   claim any point in arrow.points { identical(point, result) }
-  claim every coin in coins { are_apart(coin.center, result) }
+  claim every coin in coins { can_both_be_pressed(coin.center, result) }
 
   needs = waiting.map(other => free_spots(plan, coins, other))
   free_spots(plan, coins, arrow).min_by(
     point => (
-      needs.count(spots => not spots.any(spot => are_apart(point, spot))),
+      needs.count(spots => not spots.any(spot => can_both_be_pressed(point, spot))),
       overlap(plan, point),
       is_at_crossing(routed, point),
       point.distance_to(arrow.middle()),
@@ -167,7 +167,7 @@ fn best_spot(
 
 fn free_spots(plan: FloorPlan, coins: [Coin], arrow: Arrow) -> List<Point> {
   arrow.points.filter(
-    point => not is_on_a_plate(plan, point) and coins.all(coin => are_apart(coin.center, point))
+    point => not is_on_a_plate(plan, point) and coins.all(coin => can_both_be_pressed(coin.center, point))
   )
 }
 
@@ -175,7 +175,7 @@ fn has_room(plan: FloorPlan, coins: [Coin], arrow: Arrow) -> Bool {
   not free_spots(plan, coins, arrow).is_empty()
 }
 
-fn are_apart(a: Point, b: Point) -> Bool { a.distance_to(b) >= coin_spacing }
+fn can_both_be_pressed(a: Point, b: Point) -> Bool { a.distance_to(b) >= coin_spacing }
 
 // Nobody could tell which arrow a coin belonged to if it lay here.
 fn is_at_crossing(routed: [Arrow], point: Point) -> Bool {

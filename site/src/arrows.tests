@@ -52,11 +52,11 @@ test "each tip has a coin, which covers no word and no other coin" (
 
 // In each of these pot luck rooms, one arrow has few places for its coin, and another passes by.
 test "a coin leaves room for one on a shorter arrow" {
-  (sizes, slip, seed, swap) = each(
+  (sizes, join, seed, swap) = each(
     ([2, 2, 3, 4, 3, 2], Swap { a: 2, b: 11 }, 23, (3, 12)),
     ([2, 2, 2, 3, 3, 5], Swap { a: 9, b: 13 }, 6854, (10, 15)),
   )
-  evening = kitchen.cook(Plan { sizes, slip, swaps: 16 }, seed)
+  evening = kitchen.cook(Plan { sizes, join, swaps: 16 }, seed)
   now = played(evening.start, [swap])
   expect_a_clear_coin_for_each_tip(FloorPlan(evening.menu, now, false), now)
 }

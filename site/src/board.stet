@@ -112,7 +112,7 @@ pub fn Board.loop_from(self, start: Int) -> List<Int> {
 }
 
 // No word is in two of these loops, so none of them is listed twice, even from another start.
-pub spec fn are_apart(loops: [List<Int>]) -> Bool {
+pub spec fn share_no_word(loops: [List<Int>]) -> Bool {
   every later in 0..loops.size {
     every earlier in 0..later {
       every word in loops[earlier] { not loops[later].has(word) }
@@ -123,7 +123,7 @@ pub spec fn are_apart(loops: [List<Int>]) -> Bool {
 // Returns the loops of garbled words. Each starts at its lowest word, and they're in that order.
 pub fn Board.loops(self) -> List<List<Int>> {
   claim every words in result { is_loop(self, words) and words.size >= 2 }
-  claim are_apart(result)
+  claim share_no_word(result)
   claim every word in 0..@size() {
     @is_restored(word) or any words in result { words.has(word) }
   }
@@ -131,7 +131,7 @@ pub fn Board.loops(self) -> List<List<Int>> {
   var loops = List<List<Int>>()
   for start in 0..@size() {
     invariant every words in loops { is_loop(self, words) and words.size >= 2 }
-    invariant are_apart(loops)
+    invariant share_no_word(loops)
     invariant every word in 0..start {
       @is_restored(word) or any words in loops { words.has(word) }
     }

@@ -27,7 +27,7 @@ pub fn Deal.evening(self) -> Evening {
   }
 }
 
-// This is the owner's list. It's kept apart from the page's, so that a slip in that one shows.
+// This is the owner's list. It's kept apart from the page's, so that a mistake in that one shows.
 pub const screened: List<Text> = [
   "penis", "slut", "spaz", "cump", "fuck", "shit", "cunt", "twat", "wank", "piss", "fagg", "nigg",
 ]

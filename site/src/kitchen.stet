@@ -1,4 +1,4 @@
-// The kitchen, which takes an evening's orders and garbles them.
+// The kitchen, which chooses an evening's dishes and garbles them.
 import random { Rng }
 import ./board { Board }
 import ./menu { Menu, table_two, the_usual }
@@ -10,8 +10,8 @@ import ./solver
 pub data Plan {
   // This has the number of words at each table, from 2 to 5. The tables stand in two rows.
   sizes: List<Int>,
-  // The kitchen's last slip runs two tables' loops together, so the first waiter has tips to weigh.
-  slip: Swap,
+  // The kitchen's last swap joins two tables' loops, so the first waiter has tips to weigh.
+  join: Swap,
   swaps: Size,
 }
 
@@ -40,15 +40,15 @@ pub fn garble(room: Room) -> Board {
 fn Plan.start(self) -> Service {
   room = Room(@sizes.size / 2, @sizes)
   var board = garble(room)
-  board.swap(@slip.a, @slip.b)
+  board.swap(@join.a, @join.b)
   Service.open(room, board, @swaps) else panic("the plan leaves a word ungarbled")
 }
 
 // The seed chooses the dishes.
 pub fn cook(plan: Plan, seed: Int) -> Evening {
   var rng = random.new(seed)
-  orders = menu.choose(plan.sizes, edit rng) else panic("no dishes fit the plan")
-  Evening { menu: orders, start: plan.start() }
+  chosen = menu.choose(plan.sizes, edit rng) else panic("no dishes fit the plan")
+  Evening { menu: chosen, start: plan.start() }
 }
 
 // Makes up an evening that the first waiter can win, but only narrowly.
@@ -70,9 +70,9 @@ pub fn random_plan(edit rng: Rng) -> Plan {
   room = Room(3, sizes)
   words = sizes.sum()
   loop {
-    slip = Swap { a: rng.below(words), b: rng.below(words) }
-    if room.are_in_reach(slip.a, slip.b) {
-      return Plan { sizes, slip, swaps: words + rng.between(-2, 2) }
+    join = Swap { a: rng.below(words), b: rng.below(words) }
+    if room.are_in_reach(join.a, join.b) {
+      return Plan { sizes, join, swaps: words + rng.between(-2, 2) }
     }
   }
 }

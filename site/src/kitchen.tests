@@ -1,7 +1,7 @@
 import ./helpers { Deal, rude_words }
 
-test "each table is one loop, and the slip runs two of them together" {
-  evening = cook(Plan { sizes: [3, 2, 2, 2], slip: Swap { a: 2, b: 4 }, swaps: 9 }, 1)
+test "each table is one loop, and the kitchen's last swap joins two of them" {
+  evening = cook(Plan { sizes: [3, 2, 2, 2], join: Swap { a: 2, b: 4 }, swaps: 9 }, 1)
   expect evening.start.board.loops() == [[0, 1, 2, 3, 4], [5, 6], [7, 8]]
   expect (evening.start.turn, evening.start.swaps_left) == (:you, 9)
 }

@@ -1,4 +1,4 @@
-// The dishes, and how an evening's orders are chosen from them.
+// The dishes, and how an evening's menu is chosen from them.
 import random { Rng }
 import ./board { Board }
 import ./room { Room }

@@ -3,7 +3,7 @@ import ./game { Game }
 import ./menu { Menu }
 import ./opponent { Opponent, waiter_name }
 import ./review { Review, Slip }
-import ./service { Refusal, Service, Swap, Waiter }
+import ./service { Service, Swap, SwapRefusal, Waiter }
 import ./solver { Advice }
 import ./wording
 
@@ -71,7 +71,7 @@ pub fn leftovers(menu: Menu, end: Service) -> Text {
   }
 }
 
-pub fn excuse(refusal: Refusal) -> Text {
+pub fn excuse(refusal: SwapRefusal) -> Text {
   match refusal {
     :no_swaps_left => "There are no swaps left."
     :no_such_word => "That isn't on the menu."

@@ -49,7 +49,7 @@ pub view Sacrifices() {
       <h2>"Spooner explains"</h2>
       for made in @found key made.gift.start {
         <blockquote>
-          {made.explanation(saved: going_over.review?.savings.get(made.gift.start))}
+          {made.explanation(tip_cost: going_over.review?.tip_costs.get(made.gift.start))}
         </blockquote>
         <div class="row">
           <LookBack moment={made.gift.start} class="small">

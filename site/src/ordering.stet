@@ -18,7 +18,7 @@ pub table Flaw     | complaint: Str {
 }
 
 // A sound that's repeated is given as each word spells it.
-pub type Refusal =
+pub type OrderRefusal =
   | not_two_words
   | flawed(Place, Flaw)
   | same_sound(first: Text, second: Text)
@@ -47,7 +47,7 @@ fn flaw_in(word: Str) -> Flaw? {
 }
 
 fn read_word(word: Str, place: Place) -> Word {
-  if flaw_in(word) is some(flaw) { fail Refusal.flawed(place, flaw) }
+  if flaw_in(word) is some(flaw) { fail OrderRefusal.flawed(place, flaw) }
   split_word(word)
 }
 
@@ -67,7 +67,7 @@ pub fn take_order(evening: Evening, text: Str) -> Evening {
   claim if succeeds { result.menu.words == words_with(evening, typed[0], typed[1]) }
   claim if succeeds { identical(result.start, evening.start) }
 
-  [one, other] = words_of(text) else fail Refusal.not_two_words
+  [one, other] = words_of(text) else fail OrderRefusal.not_two_words
   (first, second) = (read_word(one, :first), read_word(other, :second))
   ordered = evening.menu.with_order(evening.start.room, table_two, first, second) catch clash {
     fail refusal_for(clash, first, second)
@@ -82,7 +82,7 @@ spec fn words_with(evening: Evening, first: Str, second: Str) -> [Word] {
 }
 
 // Puts a clash from the order's side. If its own two words open alike, that's the one to mention.
-fn refusal_for(clash: Clash, first: Word, second: Word) -> Refusal {
+fn refusal_for(clash: Clash, first: Word, second: Word) -> OrderRefusal {
   match clash {
     :rude_word => :rude_word
     _ if open_alike(first, second) => :same_sound(first.sound, second.sound)
@@ -94,7 +94,7 @@ fn refusal_for(clash: Clash, first: Word, second: Word) -> Refusal {
 }
 
 // What was typed is on no plate, so this doesn't quote its words.
-pub fn Refusal.sentence(self) -> Text {
+pub fn OrderRefusal.sentence(self) -> Text {
   match self {
     :not_two_words => "A dish has to be two words."
     :flawed(place, flaw) => "The {place.name} word {flaw.complaint}."

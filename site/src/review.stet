@@ -11,7 +11,7 @@ pub data Review {
   slips: List<Slip>,
   // This has what taking a tip would have cost the rival, by the number of each swap that passed
   // one up.
-  savings: Map<Int, Int> = Map(),
+  tip_costs: Map<Int, Int> = Map(),
 }
 
 // The swap that was made at `moment` took its maker's outlook from `before` down to `after`.
@@ -85,7 +85,7 @@ pub fn go_over(game: Game) -> Review {
       == end.tips(:you) - end.tips(:rival)
   }
 
-  claim are_savings(game, result.savings)
+  claim are_tip_costs(game, result.tip_costs)
 
   var hint = solver.advise(game.moments[0])
   var review = Review { opening: margin(game.moments[0], hint, :you), slips: [] }
@@ -106,7 +106,7 @@ pub fn go_over(game: Game) -> Review {
     if slip_at(game, moment, better, hint) is some(slip) { review.slips.push(slip) }
   }
 
-  Review { ..review, savings: savings_in(game) }
+  Review { ..review, tip_costs: tip_costs_in(game) }
 }
 
 // `better` and `next` are the solver's advice before and after the swap at this moment.
@@ -152,13 +152,13 @@ fn margin(now: Service, hint: Advice?, waiter: Waiter) -> Int {
 }
 
 // There's a figure for each swap in which the rival passed up a tip, and for no other.
-spec fn are_savings(game: Game, savings: Map<Int, Int>) -> Bool {
+spec fn are_tip_costs(game: Game, tip_costs: Map<Int, Int>) -> Bool {
   are_all = every number in 1..game.moments.size {
-    savings.has(number) == passes_up_a_tip(game, number)
+    tip_costs.has(number) == passes_up_a_tip(game, number)
   }
 
-  are_all and every number, saved in savings {
-    1 <= number < game.moments.size and is_cost_of_tip(game.moments[number - 1], saved)
+  are_all and every number, cost in tip_costs {
+    1 <= number < game.moments.size and is_tip_cost(game.moments[number - 1], cost)
   }
 }
 
@@ -176,34 +176,34 @@ spec fn earns_a_tip(now: Service, swap: Swap) -> Bool {
 }
 
 // Some swap that earns a tip lowers its maker's outlook by this much, and none lowers it by less.
-spec fn is_cost_of_tip(now: Service, cost: Int) -> Bool {
+spec fn is_tip_cost(now: Service, cost: Int) -> Bool {
   left = worth(now) - cost
   (any swap: Swap { earns_a_tip(now, swap) and worth_of(now, swap) == left }) and every swap: Swap {
     if earns_a_tip(now, swap) { worth_of(now, swap) <= left }
   }
 }
 
-fn savings_in(game: Game) -> Map<Int, Int> {
-  claim are_savings(game, result)
+fn tip_costs_in(game: Game) -> Map<Int, Int> {
+  claim are_tip_costs(game, result)
 
-  var savings = Map<Int, Int>()
+  var tip_costs = Map<Int, Int>()
   for number in 1..game.moments.size {
     invariant every earlier in 1..game.moments.size {
-      savings.has(earlier) == (earlier < number and passes_up_a_tip(game, earlier))
+      tip_costs.has(earlier) == (earlier < number and passes_up_a_tip(game, earlier))
     }
 
     before = game.moments[number - 1]
     is_handover = before.turn == :rival and game.moments[number].turn == :you
-    if is_handover and cost_of_tip(before) is some(cost) { savings[number] = cost }
+    if is_handover and tip_cost(before) is some(cost) { tip_costs[number] = cost }
   }
 
-  savings
+  tip_costs
 }
 
 // Returns none if no swap would earn a tip.
-fn cost_of_tip(now: Service) -> Int? {
+fn tip_cost(now: Service) -> Int? {
   claim (result is not none) == any swap: Swap { earns_a_tip(now, swap) }
-  claim if result is some(cost) { is_cost_of_tip(now, cost) }
+  claim if result is some(cost) { is_tip_cost(now, cost) }
 
   with_tips = now.legal_swaps().filter(swap => now.tips_for(swap) > 0)
   values = with_tips.map(swap => value_of_taking(now, swap))

@@ -26,7 +26,7 @@ test "taking four tips that should have been handed back is the one slip, and th
   expect (review.cost_to(:you), review.cost_to(:rival)) == (0, 8)
 }
 
-// Works out the slips again, from the ticket's words and with a second version of the game.
+// Works out the slips again, from the rules in README.md and with a second version of the game.
 fn referee_a_review(game: Game) {
   review = go_over(game)
   var referee = Referee(game.now().room.columns), expected = List<Slip>()
@@ -55,7 +55,7 @@ test "a review of a pot luck matches a second version of the game" {
   referee_a_review(sloppy_game(kitchen.pot_luck(seed).start, each(Opponent.all), seed))
 }
 
-test "Spooner says what he saved just when he passed up a tip, and a second version agrees" {
+test "Spooner gives the cost of a tip just when he passed one up, and a second version agrees" {
   set_time_limit(120s)
   var deeds = List<sacrifice.Deed>()
   for night in Night.all {
@@ -71,12 +71,12 @@ test "Spooner says what he saved just when he passed up a tip, and a second vers
         tipped = outcomes.filter(after => after.tips(:rival) > before.tips(:rival))
         var ending = ""
         if tipped.map(after => referee.outlook(after, :rival)).max() is some(best) {
-          saved = referee.outlook(game.moments[made.gift.start], :rival) - best
-          expect saved > 0
-          ending = " Taking a tip would have cost me {saved}."
+          tip_cost = referee.outlook(game.moments[made.gift.start], :rival) - best
+          expect tip_cost > 0
+          ending = " Taking a tip would have cost me {tip_cost}."
         }
 
-        said = made.explanation(saved: review.savings.get(made.gift.start))
+        said = made.explanation(tip_cost: review.tip_costs.get(made.gift.start))
         expect said == made.explanation() + ending
       }
     }

@@ -1,5 +1,6 @@
-// Finds the rival's sacrifices in a game, and puts them in his words. The figures all come from
-// boards that were really played, and none from what he was hoping for.
+// Finds the rival's sacrifices in a game, and puts them in his words. His figures come from
+// boards that were really played, except for two: the loop that you could have opened comes from
+// trying your other swaps, and the cost of a tip comes from the review's search.
 import ./board { is_split, loop_of, same_length_from_any_word }
 import ./game { Game, Turn, follows, is_turn, matches_boards, restored_between }
 import ./service {
@@ -212,10 +213,10 @@ fn judge_reply(before: Service, prize: Turn) -> Reply {
 
 fn longest(turn: Turn) -> Int { turn.open_loops.map(words => words.size).max() else 0 }
 
-// `saved` is what taking a tip would have cost him, which he only says in a review.
-pub fn Sacrifice.explanation(self, saved: Int? = none) -> Text {
+// `tip_cost` is what taking a tip would have cost him, which he only says in a review.
+pub fn Sacrifice.explanation(self, tip_cost: Int? = none) -> Text {
   story = "{@offer_sentence()} {@reply_sentence()} {@payoff_sentence()}"
-  if saved is some(cost) { "{story} Taking a tip would have cost me {cost}." } else { story }
+  if tip_cost is some(cost) { "{story} Taking a tip would have cost me {cost}." } else { story }
 }
 
 fn Sacrifice.offer_sentence(self) -> Text {

@@ -1,5 +1,5 @@
 // The rules of the game. A Service is one moment of an evening, and only a legal swap changes it.
-import ./board { Board, are_apart, is_loop, loop_of, loops_dont_cross, splits_or_joins, swapped }
+import ./board { Board, is_loop, loop_of, loops_dont_cross, share_no_word, splits_or_joins, swapped }
 import ./room { Room, are_adjacent }
 
 pub type Waiter = you | rival
@@ -13,7 +13,7 @@ pub data Swap { a: Int, b: Int }
 
 pub fn Swap.touches(self, word: Int) -> Bool { word == @a or word == @b }
 
-pub type Refusal =
+pub type SwapRefusal =
   | no_swaps_left
   | no_such_word
   | restored_word
@@ -137,7 +137,7 @@ pub spec fn are_open_loops(now: Service, loops: [List<Int>]) -> Bool {
     not now.offers_tip(word) or any words in loops { words.has(word) }
   }
 
-  are_real and are_open and are_all and are_apart(loops)
+  are_real and are_open and are_all and share_no_word(loops)
 }
 
 // The rules, as README.md gives them.
@@ -179,7 +179,7 @@ pub spec fn sit_near(now: Service, a: Int, b: Int) -> Bool {
 }
 
 // The reason that's given for a refusal is true.
-spec fn is_true_reason(now: Service, swap: Swap, refusal: Refusal) -> Bool {
+spec fn is_true_reason(now: Service, swap: Swap, refusal: SwapRefusal) -> Bool {
   Swap { a, b } = swap
   are_words = now.board.has(a) and now.board.has(b)
   match refusal {
@@ -193,7 +193,7 @@ spec fn is_true_reason(now: Service, swap: Swap, refusal: Refusal) -> Bool {
 }
 
 // Says why a swap isn't allowed, or returns none if it is.
-pub fn Service.refusal(self, swap: Swap) -> Refusal? {
+pub fn Service.refusal(self, swap: Swap) -> SwapRefusal? {
   claim (result is none) == is_legal(self, swap)
   claim if result is some(refusal) { is_true_reason(self, swap, refusal) }
 

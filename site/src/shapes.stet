@@ -1,5 +1,5 @@
 // The short text by which the solver remembers a position.
-import ./board { are_apart, is_loop }
+import ./board { is_loop, share_no_word }
 import ./perfect_play { worth }
 import ./renaming { Names, alike_are_worth_the_same, has_twin, is_marked, renames }
 import ./service { Service, is_garbled }

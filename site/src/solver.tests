@@ -76,7 +76,7 @@ test "advice matches a second version of the game all through a pot luck" {
 
 test "advice matches a second version of the game in a room of the largest size" {
   set_time_limit(120s)
-  plan = kitchen.Plan { sizes: [4, 2, 3, 3, 5, 4], slip: Swap { a: 12, b: 17 }, swaps: 23 }
+  plan = kitchen.Plan { sizes: [4, 2, 3, 3, 5, 4], join: Swap { a: 12, b: 17 }, swaps: 23 }
   referee_a_game(kitchen.cook(plan, 1).start, each(0, 1))
 }
 

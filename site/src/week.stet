@@ -27,8 +27,8 @@ pub fn Night.evening(self) -> Evening {
   }
 }
 
-fn evening(sizes: [Int], slip: Swap, swaps: Size, seed: Int) -> Evening {
-  kitchen.cook(Plan { sizes, slip, swaps }, seed)
+fn evening(sizes: [Int], join: Swap, swaps: Size, seed: Int) -> Evening {
+  kitchen.cook(Plan { sizes, join, swaps }, seed)
 }
 
 // What can be chosen on the calendar. A pot luck is a new room each time.

@@ -18,7 +18,7 @@ spec fn are_all_loops(now: Service, loops: [List<Int>]) -> Bool {
     not is_garbled(now, word) or any words in loops { words.has(word) }
   }
 
-  are_real and are_all and are_apart(loops)
+  are_real and are_all and share_no_word(loops)
 }
 
 spec fn spells(now: Service, words: [Int], letters: [u8]) -> Bool {
