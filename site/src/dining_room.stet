@@ -1,7 +1,8 @@
 // Draws the board: a plate for each word, the sounds on top, and the arrows between them.
-import ./arrows
+import ./coins
 import ./floor_plan { FloorPlan, Plate, plate_height }
 import ./hints
+import ./layout { lay_out }
 import ./looking_back
 import ./loop_colors { shut_color }
 import ./menu { Menu }
@@ -14,7 +15,7 @@ import ./wording
 pub view DiningRoom(menu: Menu, now: Service) {
   var is_upright = is_window_upright()
   live plan = FloorPlan(menu, now, @is_upright)
-  live layout = arrows.lay_out(@plan, now)
+  live layout = lay_out(@plan, now)
 
   // Tab goes through the coins in the order of their words.
   live coins = @layout.coins.sorted_by(coin => coin.from)
@@ -124,7 +125,7 @@ view WordPlate(now: Service, word: Int, plate: Plate) {
   </Pressable>
 }
 
-view Coin(menu: Menu, coin: arrows.Coin) {
+view Coin(menu: Menu, coin: coins.Coin) {
   live home = menu.words[coin.to]
 
   <Pressable
