@@ -6,8 +6,34 @@ import ./service { Service }
 // An arrow is an arc, which may bend by any of these angles.
 const bends = [20.0, 35.0, 50.0, 62.0, 75.0, 88.0, 6.0, -12.0, -25.0, -40.0, -55.0, -70.0, -85.0]
 
-// Two arrows run side by side if their middles are closer than this.
-const side_by_side = 44.0
+// An arrow that leaves its table goes nearly straight, and one that stays follows the table's edge.
+const leaving_bend = 20.0
+const pair_bend = 88.0
+const edge_bend = 62.0
+
+const steps_per_arc = 60
+
+// An arrow starts this far inside its plate, and stops this far short of the other for its head.
+const tail_inset = 6.0
+const head_room = 9.0
+
+const cloche_width = 64.0
+const cloche_height = 52.0
+
+// An arrow that comes closer than this to an obstacle, a wall, a third table or another arrow is
+// cluttered.
+const obstacle_clearance = 7.0
+const wall_clearance = 8.0
+const table_clearance = 12.0
+const middle_to_middle = 44.0
+const head_to_tail = 30.0
+
+// These say how many degrees of bend it's worth to avoid each kind of clutter. A point is stray on
+// a third table, hidden under an obstacle, and lost off the floor.
+const stray_point_weight = 8
+const hidden_point_weight = 25
+const close_arrow_weight = 80
+const lost_point_weight = 1000
 
 // The points start at the edge of one plate, and stop just short of the other.
 pub data Arrow { key from: Int, to: Int, points: List<Point> }
@@ -61,22 +87,21 @@ pub fn route(
   best
 }
 
-// An arrow that stays at one table follows its edge, and one that leaves goes nearly straight.
 fn liked_bend(now: Service, from: Int) -> F64 {
-  if now.offers_tip(from) { return 20.0 }
-  if now.room.words_at(now.room.table_of[from]).size == 2 { 88.0 } else { 62.0 }
+  if now.offers_tip(from) { return leaving_bend }
+  if now.room.words_at(now.room.table_of[from]).size == 2 { pair_bend } else { edge_bend }
 }
 
 fn bent(plan: FloorPlan, from: Int, to: Int, bend: F64) -> Arrow {
   (start, end) = (plan.plates[from].area, plan.plates[to].area)
-  whole = geometry.arc(start.center, end.center, bend, steps: 60)
-  points = whole.filter(point => not start.is_near(point, -6.0) and not end.is_near(point, 9.0))
+  whole = geometry.arc(start.center, end.center, bend, steps: steps_per_arc)
+  points = whole.filter(point => not start.is_near(point, -tail_inset) and not end.is_near(point, head_room))
   Arrow { from, to, points }
 }
 
 // Lists the cloches, and the plates that the arrow has no business with.
 fn obstacles(plan: FloorPlan, arrow: Arrow) -> List<Area> {
-  var areas = plan.tables.map(center => Area { center, width: 64.0, height: 52.0 })
+  var areas = plan.tables.map(center => Area { center, width: cloche_width, height: cloche_height })
   for word, plate in plan.plates {
     if word != arrow.from and word != arrow.to { areas.push(plate.area) }
   }
@@ -87,10 +112,15 @@ fn obstacles(plan: FloorPlan, arrow: Arrow) -> List<Area> {
 // Scores how hard an arrow would be to follow, in the degrees of bend that avoiding it is worth.
 fn clutter(plan: FloorPlan, arrow: Arrow, others: [Arrow]) -> F64 {
   areas = obstacles(plan, arrow)
-  hidden_points = arrow.points.count(point => areas.any(area => area.is_near(point, 7.0)))
+  hidden_points = arrow.points.count(point => areas.any(area => area.is_near(point, obstacle_clearance)))
   close_arrows = others.count(other => are_crowded(arrow, other))
-  lost_points = arrow.points.count(point => not plan.floor().is_near(point, -8.0))
-  F64(8 * stray_points(plan, arrow) + 25 * hidden_points + 80 * close_arrows + 1000 * lost_points)
+  lost_points = arrow.points.count(point => not plan.floor().is_near(point, -wall_clearance))
+  F64(
+    stray_point_weight * stray_points(plan, arrow)
+      + hidden_point_weight * hidden_points
+      + close_arrow_weight * close_arrows
+      + lost_point_weight * lost_points
+  )
 }
 
 // Counts the points that lie on some third table.
@@ -98,7 +128,7 @@ fn stray_points(plan: FloorPlan, arrow: Arrow) -> Int {
   var count = 0
   for table, center in plan.tables {
     if table == plan.plates[arrow.from].table or table == plan.plates[arrow.to].table { continue }
-    count += arrow.points.count(point => point.distance_to(center) < table_radius + 12.0)
+    count += arrow.points.count(point => point.distance_to(center) < table_radius + table_clearance)
   }
 
   count
@@ -106,7 +136,7 @@ fn stray_points(plan: FloorPlan, arrow: Arrow) -> Int {
 
 // Whether two arrows run side by side, or one's head lies on the other's tail.
 fn are_crowded(a: Arrow, b: Arrow) -> Bool {
-  a.middle().distance_to(b.middle()) < side_by_side
-    or a.tip().distance_to(b.points[0]) < 30.0
-    or b.tip().distance_to(a.points[0]) < 30.0
+  a.middle().distance_to(b.middle()) < middle_to_middle
+    or a.tip().distance_to(b.points[0]) < head_to_tail
+    or b.tip().distance_to(a.points[0]) < head_to_tail
 }
