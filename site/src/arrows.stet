@@ -95,7 +95,9 @@ fn liked_bend(now: Service, from: Int) -> F64 {
 fn bent(plan: FloorPlan, from: Int, to: Int, bend: F64) -> Arrow {
   (start, end) = (plan.plates[from].area, plan.plates[to].area)
   whole = geometry.arc(start.center, end.center, bend, steps: steps_per_arc)
-  points = whole.filter(point => not start.is_near(point, -tail_inset) and not end.is_near(point, head_room))
+  points = whole.filter(
+    point => not start.is_near(point, -tail_inset) and not end.is_near(point, head_room)
+  )
   Arrow { from, to, points }
 }
 
@@ -112,7 +114,8 @@ fn obstacles(plan: FloorPlan, arrow: Arrow) -> List<Area> {
 // Scores how hard an arrow would be to follow, in the degrees of bend that avoiding it is worth.
 fn clutter(plan: FloorPlan, arrow: Arrow, others: [Arrow]) -> F64 {
   areas = obstacles(plan, arrow)
-  hidden_points = arrow.points.count(point => areas.any(area => area.is_near(point, obstacle_clearance)))
+  hidden_points =
+    arrow.points.count(point => areas.any(area => area.is_near(point, obstacle_clearance)))
   close_arrows = others.count(other => are_crowded(arrow, other))
   lost_points = arrow.points.count(point => not plan.floor().is_near(point, -wall_clearance))
   F64(

@@ -56,6 +56,7 @@ data Drawbacks {
   is_at_crossing: Bool,
   distance_from_middle: F64,
 }
+
 Drawbacks is Ordered
 
 // Returns the arrow's free spot that has the least against it.
@@ -74,7 +75,8 @@ fn Placer.best_spot(self, arrow: Arrow, waiting: [Arrow]) -> Point {
 
 fn Placer.free_spots(self, arrow: Arrow) -> List<Point> {
   arrow.points.filter(
-    point => not @is_on_a_plate(point) and @coins.all(coin => can_both_be_pressed(coin.center, point))
+    point => not @is_on_a_plate(point)
+      and @coins.all(coin => can_both_be_pressed(coin.center, point))
   )
 }
 

@@ -66,11 +66,7 @@ pub fn plates(evening: Evening, now: Service) -> List<Text> {
 }
 
 // Makes each swap in turn. A swap is two words, as they read on their plates at the time.
-pub fn play_by_words(
-  evening: Evening,
-  swaps: [Text],
-  opponent: Opponent,
-) -> Game {
+pub fn play_by_words(evening: Evening, swaps: [Text], opponent: Opponent) -> Game {
   var game = Game(evening.start)
   for swap in swaps {
     served = plates(evening, game.now())
