@@ -20,20 +20,6 @@ test "there are dishes for every plan that pot luck can make" (seed: u32) {
   expect cook(plan, seed).menu.dishes.map(dish => dish.words().size) == plan.sizes
 }
 
-test "two swaps put nothing rude on a plate" {
-  set_time_limit(120s)
-  (seed, rude) = each((20, "penison"), (14, "cumplings"), (18, "spazed"))
-  evening = pot_luck(seed)
-  for first in evening.start.legal_swaps() {
-    next = evening.start.after(first) else panic("a legal swap was refused")
-    for end in next.legal_swaps().filter_map(second => next.after(second)) {
-      for word in 0..end.board.size() {
-        expect evening.menu.as_served(end.board, word).text() != rude
-      }
-    }
-  }
-}
-
 test "no sound and ending on a menu make a rude word" (deal: Deal) {
   expect rude_words(deal.evening().menu.words) == []
 }

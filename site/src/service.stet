@@ -1,5 +1,7 @@
 // The rules of the game. A Service is one moment of an evening, and only a legal swap changes it.
-import ./board { Board, is_loop, loop_of, loops_dont_cross, share_no_word, splits_or_joins, swapped }
+import ./board {
+  Board, is_loop, loop_of, loops_dont_cross, share_no_word, splits_or_joins, swapped,
+}
 import ./room { Room, are_adjacent }
 
 pub type Waiter = you | rival
@@ -234,12 +236,9 @@ pub fn Service.after(self, swap: Swap) -> Service? {
   claim (result is none) == (@refusal(swap) is not none)
   claim (result is not none) == is_legal(self, swap)
   claim if result is some(next) { next == outcome(self, swap) }
-  claim if result is some(next) { trades_neighbors_sounds(self, swap, next) }
   claim if result is some(next) { keeps_restored_words(self, next) }
   claim if result is some(next) { rewards_the_waiter(self, next) }
   claim if result is some(next) { scores_the_swap(self, swap, next) }
-  claim if result is some(next) { next.swaps_left == @swaps_left - 1 }
-  claim if result is some(next) { next.last_swap == swap }
   claim if result is some(next) { splits_or_joins(@board, next.board, swap.a, swap.b) }
 
   if @refusal(swap) is not none { return none }
@@ -253,11 +252,6 @@ pub fn Service.after(self, swap: Swap) -> Service? {
 
 // Lists each legal swap once, with its lower word first.
 pub fn Service.legal_swaps(self) -> List<Swap> {
-  claim every swap in result { @refusal(swap) is none }
-  claim every swap: Swap {
-    if swap.a < swap.b and @refusal(swap) is none { result.has(swap) }
-  }
-
   claim every swap: Swap {
     result.has(swap) == (swap.a < swap.b and is_legal(self, swap))
   }

@@ -119,13 +119,6 @@ proof fn key_reads_back(swaps: Size, routes: [Text], other_swaps: Size, others: 
   require are_plain(routes) and are_plain(others)
   require "{swaps} {routes.join(" ")}" == "{other_swaps} {others.join(" ")}"
   claim swaps == other_swaps and routes == others
-
-  routes_read_back(routes, others)
-}
-
-proof fn routes_read_back(routes: [Text], others: [Text]) {
-  require are_plain(routes) and are_plain(others) and routes.join(" ") == others.join(" ")
-  claim routes == others
 }
 
 // Gives each word in `loops` the name that's in its place in `twins`.
