@@ -1,6 +1,6 @@
 import test_tabs { css, open_tab, wait }
 import ./page_helpers {
-  choose_option, loops, open_the_pork_chops, plate, prompt, restore, score, swap, wait_for_spooner,
+  choose_option, loops, open_the_pork_chops, plate, play_out, prompt, restore, score, swap,
   win_monday,
 }
 
@@ -84,6 +84,18 @@ test "Spooner hands back a short loop, and a whole evening adds up" {
   expect prompt(tab) == "Every table is served. You win, 10 to 6."
   expect tab.count(css(".plate.by-you")) == 10 and tab.count(css(".plate.by-rival")) == 6
   expect tab.count(css(".arrow")) == 0 and tab.is_disabled("Hint")
+}
+
+test "the README's win on Monday runs as shown" {
+  tab = open_tab("/")
+  swap(tab, "freep", "dow")
+  expect tab.is_visible("deep, Table Five") and score(tab) == "1 tip, 0 tips, 17 swaps left"
+  play_out(tab, ["cied frow", "cralamari drab", "dralamari snessed", "snalamari cow"])
+  expect score(tab) == "6 tips, 0 tips, 13 swaps left" and tab.count(css(".coin")) == 0
+  swap(tab, "chork", "sango")
+  expect loops(tab) == "4 shut, 4 open, 2 shut"
+  play_out(tab, ["wait", "sork porbet", "mops chango", "bame gead", "wait"])
+  expect tab.is_visible("You win, 10 to 6") and tab.count(css("blockquote")) == 1
 }
 
 test "nobody can take a tip while it's Spooner's turn" {
